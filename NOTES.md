@@ -1,0 +1,19 @@
+# Notes
+
+## Open questions
+- **What shape is a limit?** SPEC.md doesn't say. Here it's a straight line: the most nitrogen that
+  a compartment may hold at the surface, plus a fixed amount for each metre of depth. A limit below
+  the pressure of the water is refused, since a student could then break it just by waiting at a stop.
+- **Does the simulator need less than a second?** SPEC.md speaks of playing second by second, so
+  time is in whole seconds. A simulator with faster frames reports once in each simulated second.
+- **Can a mix hold helium?** SPEC.md only tracks nitrogen, so the rest of a mix counts as oxygen.
+
+## What must always hold
+1. If I follow the stops exactly, I never go over any compartment's limit, even with the gas that I
+   absorb on the way up.
+2. Fast-forwarding my dive gives the same loading as playing it second by second.
+3. The nitrogen left from my last dive is still there in my next, less only what I breathed out.
+4. The ceiling that I'm shown is the shallowest depth within every limit, and it names the
+   compartment that sets it.
+5. If I go over a limit I'm told, even if it happened in the middle of a fast-forward.
+6. A bad number from the simulator is refused, and leaves my dive as it was.
