@@ -1,0 +1,45 @@
+// One exponential compartment, which moves forward a second at a time.
+
+import ./pressure { Nitrogen }
+
+pub const max_half_time = 24 * 60 * 60
+
+// In seconds.
+pub type HalfTime = Int where 1 <= it <= max_half_time
+
+// The share of the gap between a tissue and the lungs that closes in one second, out of `whole`.
+const whole = 1 << 48
+type Rate = Int where 1 <= it <= whole
+
+pub type Tissue { rate: Rate, pub readonly nitrogen: Nitrogen }
+
+// The tissue of someone who has breathed air at the surface for a long time.
+pub fn Tissue.new(half_time: HalfTime) -> Tissue {
+  Tissue { rate: rate_for(half_time), nitrogen: pressure.inhaled(0, 0, pressure.air) }
+}
+
+fn rate_for(half_time: HalfTime) -> Rate {
+  share = -((0.5).ln() / F64(half_time)).expm1()
+  (share * F64(whole)).round().to_int(1, whole) else panic("every half-time has a rate")
+}
+
+pub fn Tissue.after_second(self, inhaled: Nitrogen) -> Tissue {
+  // Nitrogen moves toward what's inhaled, and never past it.
+  claim if @nitrogen < inhaled { @nitrogen < result.nitrogen <= inhaled }
+  claim if @nitrogen > inhaled { inhaled <= result.nitrogen < @nitrogen }
+  claim if @nitrogen == inhaled { result == self }
+
+  if @nitrogen < inhaled {
+    Tissue { ..self, nitrogen: @nitrogen + exchanged(inhaled - @nitrogen, @rate) }
+  } else {
+    Tissue { ..self, nitrogen: @nitrogen - exchanged(@nitrogen - inhaled, @rate) }
+  }
+}
+
+// How much of a gap closes in one second. It's rounded up, so that a tissue settles on exactly what
+// it breathes and doesn't stall just short of that.
+fn exchanged(gap: Nitrogen, rate: Rate) -> Nitrogen {
+  claim min(gap, 1) <= result <= gap
+
+  Int((i128(gap) * rate + (whole - 1)) >> 48)
+}
