@@ -1,8 +1,99 @@
 // Tracks nitrogen in model tissues for a classroom dive simulator. It's only for teaching, and
 // never for planning real dives.
+//
+// Every export takes plain numbers and tests them itself, because a bad argument of a ranged type
+// would abort the simulator.
 
-import ./model/pressure
-import ./model/tissue
+must only panic explicitly
+
+import ./model/pressure { Depth, Mix }
+import ./model/tissue { HalfTime, Tissue }
 
 export const max_depth_mm = pressure.max_depth
 export const max_half_time_seconds = tissue.max_half_time
+
+// The longest that one change of depth can take. A stay can be of any length.
+export const max_move_seconds = 24 * 60 * 60
+
+// The nitrogen in air, in parts per thousand.
+export const air_per_mille: Int = pressure.air
+
+// One row of the instructor's table.
+pub data Compartment {
+  // From 1 to max_half_time_seconds.
+  half_time_seconds: Int,
+}
+
+// Why an instructor's table was refused. A number is the index of the first bad row.
+pub type BadTable = empty | half_time(Size)
+
+// Why a call was refused. The diver is left as it was.
+pub type BadInput = depth | seconds | mix
+
+// What one compartment holds.
+pub data Loading {
+  // Rounded up to a whole microbar.
+  nitrogen_microbar: Int,
+}
+
+// One student. Keep the same Diver from one dive to the next, so that its nitrogen carries over.
+pub type Diver { tissues: List<Tissue>, depth: Depth = 0, mix: Mix = pressure.air }
+
+// A student who is at the surface, hasn't dived lately, and has air in the tank.
+export fn Diver.new(compartments: [Compartment]) -> Diver fails BadTable {
+  if compartments.is_empty() { fail :empty }
+
+  var tissues = List<Tissue>()
+  for index, row in compartments {
+    half_time = HalfTime.of(row.half_time_seconds) else fail :half_time(index)
+    tissues.push(Tissue.new(half_time))
+  }
+
+  Diver { tissues }
+}
+
+// Sets the nitrogen in the tank, from 0 to 1000 parts per thousand. It's breathed from now on,
+// except at the surface, where the student breathes air.
+export fn Diver.set_mix(edit self, nitrogen_per_mille: Int) fails BadInput {
+  @mix = Mix.of(nitrogen_per_mille) else fail :mix
+}
+
+// Moves to a depth at a steady speed. After k of its seconds, the student is at
+// `from + (depth_mm - from) * k / seconds`, as C works that out in int64_t. A change of depth takes
+// from 1 to max_move_seconds, and a move to the present depth is a stay.
+export fn Diver.move_to(edit self, depth_mm: Int, seconds: Int) fails BadInput {
+  from = @depth
+  to = Depth.of(depth_mm) else fail :depth
+  if to == from { return @stay(seconds) }
+  if not 1 <= seconds <= max_move_seconds { fail :seconds }
+
+  for elapsed in 0..seconds {
+    @pass_second(pressure.depth_along(from, to, elapsed + 1, seconds))
+  }
+}
+
+// Stays at the present depth for 0 or more seconds. At depth 0, this is a surface break.
+export fn Diver.stay(edit self, seconds: Int) fails BadInput {
+  if seconds < 0 { fail :seconds }
+
+  inhaled = pressure.inhaled(@depth, @depth, @mix)
+  for _ in 0..seconds {
+    // Once every tissue has settled, more time changes nothing.
+    if @tissues.all(tissue => tissue.nitrogen == inhaled) { return }
+    @pass_second(@depth)
+  }
+}
+
+// All time passes through here, so fast-forwarding can't differ from playing second by second.
+fn Diver.pass_second(edit self, to: Depth) {
+  tissue.pass_second(edit @tissues, pressure.inhaled(@depth, to, @mix))
+  @depth = to
+}
+
+export fn Diver.depth_mm(self) -> Int { @depth }
+
+// What the compartment in that row of the table holds, or none if there's no such row.
+export fn Diver.loading(self, compartment: Int) -> Loading? {
+  held = try @tissues.get(compartment)
+  Loading { nitrogen_microbar: held.nitrogen.ceil_div(pressure.picobars_per_microbar) }
+}

@@ -37,3 +37,10 @@ pub fn inhaled(from: Depth, to: Depth, mix: Mix) -> Nitrogen {
   breathed = if from == 0 and to == 0 { air } else { mix }
   (ambient(from) + ambient(to)) / 2000 * breathed
 }
+
+// Where a steady move that takes `seconds` has got to, rounded toward where it began.
+pub fn depth_along(from: Depth, to: Depth, elapsed: Int, seconds: Int) -> Depth {
+  require 0 <= elapsed <= seconds, 1 <= seconds <= 1 << 32
+
+  from + (to - from) * elapsed / seconds
+}

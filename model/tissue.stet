@@ -36,6 +36,10 @@ pub fn Tissue.after_second(self, inhaled: Nitrogen) -> Tissue {
   }
 }
 
+pub fn pass_second(edit tissues: List<Tissue>, inhaled: Nitrogen) {
+  for edit tissue in tissues { tissue = tissue.after_second(inhaled) }
+}
+
 // How much of a gap closes in one second. It's rounded up, so that a tissue settles on exactly what
 // it breathes and doesn't stall just short of that.
 fn exchanged(gap: Nitrogen, rate: Rate) -> Nitrogen {

@@ -1,0 +1,132 @@
+const minute = 60
+const hour = 60 * minute
+
+// These numbers are invented.
+const classroom: [Compartment; 3] = [
+  Compartment { half_time_seconds: 5 * minute },
+  Compartment { half_time_seconds: 20 * minute },
+  Compartment { half_time_seconds: 80 * minute },
+]
+
+fn Diver.microbars(self, compartment: Int) -> Int {
+  loading = @loading(compartment) else panic("the table has that row")
+  loading.nitrogen_microbar
+}
+
+fn Diver.visit(edit self, depth: Int, seconds: Int) {
+  @move_to(depth, 2 * minute)
+  @stay(seconds)
+}
+
+// One move of a generated dive. It may be a stay, and it may be at the surface.
+type Place = surface | same | at(Depth)
+type MoveSeconds = Int where 1 <= it <= 900
+data Move { place: Place, seconds: MoveSeconds, mix: Mix }
+type Moves = List<Move> where it.size <= 6
+
+fn Move.depth(self, from: Depth) -> Depth {
+  match @place {
+    :surface => 0
+    :same => from
+    :at(depth) => depth
+  }
+}
+
+fn Diver.play(edit self, move: Move) {
+  @set_mix(move.mix)
+  @move_to(move.depth(@depth), move.seconds)
+}
+
+test "a new diver has the nitrogen of air at the surface" {
+  diver = Diver.new(classroom)
+  expect diver.depth_mm() == 0 and diver.microbars(each(0..3)) == 790_000
+  expect diver.loading(-1) is none and diver.loading(3) is none
+}
+
+test "fast-forwarding is the same as playing second by second" (moves: Moves) {
+  var fast = Diver.new(classroom), slow = Diver.new(classroom)
+  for move in moves {
+    from = fast.depth_mm()
+    to = move.depth(fast.depth)
+    fast.play(move)
+
+    slow.set_mix(move.mix)
+    for k in 1..=move.seconds { slow.move_to(from + (to - from) * k / move.seconds, 1) }
+    expect fast == slow
+  }
+}
+
+// The textbook solution for a steady change of depth (Schreiner's equation), in bars and metres.
+fn schreiner(start: F64, half_time: F64, share: F64, from: F64, to: F64, seconds: F64) -> F64 {
+  k = (2.0).ln() / half_time
+  inhaled = share * (1.0 + from / 10.0)
+  rise = share * (to - from) / 10.0 / seconds
+  inhaled + rise * (seconds - 1.0 / k) - (inhaled - start - rise / k) * (-k * seconds).exp()
+}
+
+test "loading follows the textbook equation to a tenth of a millibar" {
+  // Each is a depth in metres, seconds, and nitrogen in parts per thousand.
+  moves = [(42, 97, 790), (42, 1500, 790), (21, 133, 790), (6, 700, 500), (6, 300, 0), (0, 7, 0)]
+  row = each(0..3)
+  half_time = F64(classroom[row].half_time_seconds)
+
+  var diver = Diver.new(classroom), bars = 0.79, from = 0.0
+  for (metres, seconds, mix) in moves {
+    diver.set_mix(mix)
+    diver.move_to(metres * 1000, seconds)
+    bars = schreiner(bars, half_time, F64(mix) / 1000.0, from, F64(metres), F64(seconds))
+    from = F64(metres)
+    expect (F64(diver.microbars(row)) / 1e6 - bars).abs() < 1e-4
+  }
+}
+
+test "a surface break of one half-time leaves half the extra nitrogen, whatever's in the tank" {
+  var diver = Diver.new(classroom)
+  diver.visit(18_000, 40 * minute)
+  diver.visit(0, 0)
+  extra = diver.microbars(2) - 790_000
+
+  diver.set_mix(each(0, 790, 1000))
+  diver.stay(80 * minute)
+  expect extra > 400_000 and (diver.microbars(2) - 790_000 - extra / 2).abs() <= 1
+}
+
+test "a second dive ends with more nitrogen than the same dive did the first time" {
+  var diver = Diver.new(classroom)
+  diver.visit(18_000, 40 * minute)
+  first = diver.microbars(2)
+
+  diver.visit(0, hour)
+  diver.visit(18_000, 40 * minute)
+  expect diver.microbars(2) > first + 150_000
+}
+
+test "the longest break ends, with the nitrogen of a new diver" {
+  var diver = Diver.new(classroom)
+  diver.visit(18_000, 40 * minute)
+  diver.visit(0, Int.max_value())
+  expect diver.tissues == Diver.new(classroom).tissues
+}
+
+test "bad input is refused, and changes nothing" {
+  var diver = Diver.new(classroom)
+  diver.visit(10_000, minute)
+  before = copy diver
+
+  expect diver.move_to(each(-1, max_depth_mm + 1, Int.min_value()), 1) fails :depth
+  expect diver.move_to(9000, each(-1, 0, max_move_seconds + 1)) fails :seconds
+  expect diver.move_to(10_000, -1) fails :seconds
+  expect diver.stay(-1) fails :seconds
+  expect diver.set_mix(each(-1, 1001)) fails :mix
+  diver.move_to(10_000, 0)
+  expect diver == before
+
+  diver.move_to(max_depth_mm, max_move_seconds)
+  expect diver.depth_mm() == max_depth_mm
+}
+
+test "a bad table is refused, with its first bad row" {
+  bad = Compartment { ..classroom[0], half_time_seconds: each(0, -1, max_half_time_seconds + 1) }
+  expect Diver.new([]) fails :empty
+  expect Diver.new([classroom[0], bad, bad]) fails :half_time(1)
+}
