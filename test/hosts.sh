@@ -1,0 +1,14 @@
+#!/bin/sh
+set -eu
+# Builds the library for C, and runs its callers. It starts in the project's folder.
+
+stet build --lib c ascent.stet -o dist/c
+
+# The sanitizers catch a caller that leaks or misuses what the library returns.
+compile() {
+  cc -O2 -Wall -Wextra -Werror -fsanitize=address,undefined -fno-sanitize-recover=all \
+    -iquote dist/c "hosts/c/$1.c" dist/c/libascent.a -pthread -o "dist/$1"
+}
+
+compile ascent_test
+dist/ascent_test
