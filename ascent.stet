@@ -6,11 +6,14 @@
 
 must only panic explicitly
 
+import ./model/limit { Limit, Slope, SurfaceLimit }
 import ./model/pressure { Depth, Mix }
 import ./model/tissue { HalfTime, Tissue }
 
 export const max_depth_mm = pressure.max_depth
 export const max_half_time_seconds = tissue.max_half_time
+export const max_surface_limit_mbar = limit.max_surface_limit
+export const max_limit_mbar_per_metre = limit.max_slope
 
 // The longest that one change of depth can take. A stay can be of any length.
 export const max_move_seconds = 24 * 60 * 60
@@ -22,10 +25,14 @@ export const air_per_mille: Int = pressure.air
 pub data Compartment {
   // From 1 to max_half_time_seconds.
   half_time_seconds: Int,
+  // The most nitrogen that it may hold at the surface, from 1000 to max_surface_limit_mbar.
+  surface_limit_mbar: Int,
+  // How much more it may hold for each metre of depth, from 100 to max_limit_mbar_per_metre.
+  limit_mbar_per_metre: Int,
 }
 
 // Why an instructor's table was refused. A number is the index of the first bad row.
-pub type BadTable = empty | half_time(Size)
+pub type BadTable = empty | half_time(Size) | surface_limit(Size) | limit_per_metre(Size)
 
 // Why a call was refused. The diver is left as it was.
 pub type BadInput = depth | seconds | mix
@@ -34,6 +41,15 @@ pub type BadInput = depth | seconds | mix
 pub data Loading {
   // Rounded up to a whole microbar.
   nitrogen_microbar: Int,
+  // The most that it may hold at the student's present depth.
+  limit_microbar: Int,
+}
+
+pub data Ceiling {
+  // The shallowest depth at which every compartment is within its limit. 0 is the surface.
+  depth_mm: Int,
+  // The row that sets it, or the first of several. It's none if the surface is allowed.
+  compartment: Size?,
 }
 
 // One student. Keep the same Diver from one dive to the next, so that its nitrogen carries over.
@@ -46,7 +62,9 @@ export fn Diver.new(compartments: [Compartment]) -> Diver fails BadTable {
   var tissues = List<Tissue>()
   for index, row in compartments {
     half_time = HalfTime.of(row.half_time_seconds) else fail :half_time(index)
-    tissues.push(Tissue.new(half_time))
+    at_surface = SurfaceLimit.of(row.surface_limit_mbar) else fail :surface_limit(index)
+    slope = Slope.of(row.limit_mbar_per_metre) else fail :limit_per_metre(index)
+    tissues.push(Tissue.new(half_time, Limit { at_surface, slope }))
   }
 
   Diver { tissues }
@@ -95,5 +113,29 @@ export fn Diver.depth_mm(self) -> Int { @depth }
 // What the compartment in that row of the table holds, or none if there's no such row.
 export fn Diver.loading(self, compartment: Int) -> Loading? {
   held = try @tissues.get(compartment)
-  Loading { nitrogen_microbar: held.nitrogen.ceil_div(pressure.picobars_per_microbar) }
+  Loading {
+    nitrogen_microbar: held.nitrogen.ceil_div(pressure.picobars_per_microbar),
+    limit_microbar: held.limit.at(@depth) / pressure.picobars_per_microbar,
+  }
+}
+
+// The shallowest allowed depth, for the nitrogen that the student holds now. That changes on the
+// way up, so a ceiling of 0 doesn't mean that there are no stops.
+export fn Diver.ceiling(self) -> Ceiling {
+  claim every depth: Depth {
+    (depth >= result.depth_mm) == @tissues.all(held => held.tolerates(depth))
+  }
+
+  claim (result.compartment is none) == (result.depth_mm == 0)
+  claim if result.compartment is some(row) {
+    row < @tissues.size and @tissues[row].ceiling() == result.depth_mm
+  }
+
+  var ceiling = Ceiling { depth_mm: 0, compartment: none }
+  for row, held in @tissues {
+    depth_mm = held.ceiling()
+    if depth_mm > ceiling.depth_mm { ceiling = Ceiling { depth_mm, compartment: row } }
+  }
+
+  ceiling
 }

@@ -3,10 +3,18 @@ const hour = 60 * minute
 
 // These numbers are invented.
 const classroom: [Compartment; 3] = [
-  Compartment { half_time_seconds: 5 * minute },
-  Compartment { half_time_seconds: 20 * minute },
-  Compartment { half_time_seconds: 80 * minute },
+  row_of(5 * minute, 3000, 180),
+  row_of(20 * minute, 2100, 140),
+  row_of(80 * minute, 1600, 115),
 ]
+
+fn row_of(
+  half_time_seconds: Int,
+  surface_limit_mbar: Int,
+  limit_mbar_per_metre: Int,
+) -> Compartment {
+  Compartment { half_time_seconds, surface_limit_mbar, limit_mbar_per_metre }
+}
 
 fn Diver.microbars(self, compartment: Int) -> Int {
   loading = @loading(compartment) else panic("the table has that row")
@@ -129,4 +137,31 @@ test "a bad table is refused, with its first bad row" {
   bad = Compartment { ..classroom[0], half_time_seconds: each(0, -1, max_half_time_seconds + 1) }
   expect Diver.new([]) fails :empty
   expect Diver.new([classroom[0], bad, bad]) fails :half_time(1)
+}
+
+test "a limit has to be in range, and never below the pressure of the water" {
+  expect Diver.new([row_of(1, 1000, 100), row_of(86_400, 100_000, 10_000)]) succeeds
+  expect Diver.new([classroom[0], row_of(60, each(999, 100_001), 100)]) fails :surface_limit(1)
+  expect Diver.new([classroom[0], row_of(60, 1000, each(99, 10_001))]) fails :limit_per_metre(1)
+}
+
+test "the ceiling passes from a fast compartment to a slow one as the student lingers" {
+  var diver = Diver.new(classroom)
+  expect diver.ceiling() == Ceiling { depth_mm: 0, compartment: none }
+
+  diver.visit(40_000, 10 * minute)
+  expect diver.ceiling().compartment == 0
+  diver.stay(30 * minute)
+  expect diver.ceiling().compartment == 1
+
+  // Saturated at 5 bars, the slowest holds 3950 mbar, and (3950 - 1600) / 115 is 20.4348.
+  diver.stay(1000 * hour)
+  expect diver.ceiling() == Ceiling { depth_mm: 20_435, compartment: 2 }
+  expect diver.loading(2) == Loading { nitrogen_microbar: 3_950_000, limit_microbar: 6_200_000 }
+}
+
+test "the first of two equal compartments is the one responsible" {
+  var diver = Diver.new([classroom[0], classroom[2], classroom[2]])
+  diver.visit(40_000, 10 * hour)
+  expect diver.ceiling().compartment == 1
 }

@@ -1,6 +1,7 @@
 // One exponential compartment, which moves forward a second at a time.
 
-import ./pressure { Nitrogen }
+import ./limit { Limit }
+import ./pressure { Depth, Nitrogen }
 
 pub const max_half_time = 24 * 60 * 60
 
@@ -11,17 +12,21 @@ pub type HalfTime = Int where 1 <= it <= max_half_time
 const whole = 1 << 48
 type Rate = Int where 1 <= it <= whole
 
-pub type Tissue { rate: Rate, pub readonly nitrogen: Nitrogen }
+pub type Tissue { rate: Rate, pub readonly limit: Limit, pub readonly nitrogen: Nitrogen }
 
 // The tissue of someone who has breathed air at the surface for a long time.
-pub fn Tissue.new(half_time: HalfTime) -> Tissue {
-  Tissue { rate: rate_for(half_time), nitrogen: pressure.inhaled(0, 0, pressure.air) }
+pub fn Tissue.new(half_time: HalfTime, limit: Limit) -> Tissue {
+  Tissue { rate: rate_for(half_time), limit, nitrogen: pressure.inhaled(0, 0, pressure.air) }
 }
 
 fn rate_for(half_time: HalfTime) -> Rate {
   share = -((0.5).ln() / F64(half_time)).expm1()
   (share * F64(whole)).round().to_int(1, whole) else panic("every half-time has a rate")
 }
+
+pub fn Tissue.tolerates(self, depth: Depth) -> Bool { @nitrogen <= @limit.at(depth) }
+
+pub fn Tissue.ceiling(self) -> Depth { @limit.ceiling(@nitrogen) }
 
 pub fn Tissue.after_second(self, inhaled: Nitrogen) -> Tissue {
   // Nitrogen moves toward what's inhaled, and never past it.

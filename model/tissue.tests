@@ -1,5 +1,7 @@
 import ./pressure { picobars_per_microbar, picobars_per_millibar }
 
+const roomy = Limit { at_surface: 2000, slope: 150 }
+
 fn after(take tissue: Tissue, inhaled: Nitrogen, seconds: Int) -> Tissue {
   for _ in 0..seconds { tissue = tissue.after_second(inhaled) }
   tissue
@@ -9,7 +11,7 @@ test "half of the gap closes in one half-time, in either direction" (
   half_time: HalfTime,
   inhaled: Nitrogen,
 ) {
-  fresh = Tissue.new(half_time)
+  fresh = Tissue.new(half_time, roomy)
   halfway = (fresh.nitrogen + inhaled) / 2
   expect (after(fresh, inhaled, half_time).nitrogen - halfway).abs() < picobars_per_microbar / 10
 }
@@ -21,5 +23,5 @@ test "every half-time has a rate, and a longer one is slower" {
 
 test "a tissue settles on exactly what it breathes" {
   inhaled = each(0, 790, 31_000) * picobars_per_millibar
-  expect after(Tissue.new(60), inhaled, 60 * 45).nitrogen == inhaled
+  expect after(Tissue.new(60, roomy), inhaled, 60 * 45).nitrogen == inhaled
 }

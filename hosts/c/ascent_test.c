@@ -17,9 +17,9 @@
 enum { MINUTE = 60, HOUR = 3600, ROWS = 3 };
 
 static const ascent_Compartment classroom[ROWS] = {
-  {.half_time_seconds = 5 * MINUTE},
-  {.half_time_seconds = 20 * MINUTE},
-  {.half_time_seconds = 80 * MINUTE},
+  {.half_time_seconds = 5 * MINUTE, .surface_limit_mbar = 3000, .limit_mbar_per_metre = 180},
+  {.half_time_seconds = 20 * MINUTE, .surface_limit_mbar = 2100, .limit_mbar_per_metre = 140},
+  {.half_time_seconds = 80 * MINUTE, .surface_limit_mbar = 1600, .limit_mbar_per_metre = 115},
 };
 
 static ascent_Diver new_diver(const ascent_Compartment *table, size_t rows) {
