@@ -17,3 +17,7 @@
    compartment that sets it.
 5. If I go over a limit I'm told, even if it happened in the middle of a fast-forward.
 6. A bad number from the simulator is refused, and leaves my dive as it was.
+
+## Other rules
+- Limits are judged at the end of each second, and being exactly at one is allowed.
+- When compartments tie, the first in the table is the one that's named.

@@ -47,13 +47,28 @@ pub data Loading {
 
 pub data Ceiling {
   // The shallowest depth at which every compartment is within its limit. 0 is the surface.
-  depth_mm: Int,
+  depth_mm: Depth,
   // The row that sets it, or the first of several. It's none if the surface is allowed.
   compartment: Size?,
 }
 
+// The record of a student who has been shallower than the ceiling.
+pub data Breach {
+  // How many seconds have ended with a compartment over its limit, in all of the student's dives.
+  seconds: Int,
+  // Where the student was when furthest above the ceiling.
+  depth_mm: Depth,
+  // Where the ceiling was then, and which compartment set it.
+  ceiling: Ceiling,
+}
+
 // One student. Keep the same Diver from one dive to the next, so that its nitrogen carries over.
-pub type Diver { tissues: List<Tissue>, depth: Depth = 0, mix: Mix = pressure.air }
+pub type Diver {
+  tissues: List<Tissue>,
+  depth: Depth = 0,
+  mix: Mix = pressure.air,
+  breach: Breach? = none,
+}
 
 // A student who is at the surface, hasn't dived lately, and has air in the tank.
 export fn Diver.new(compartments: [Compartment]) -> Diver fails BadTable {
@@ -106,9 +121,21 @@ export fn Diver.stay(edit self, seconds: Int) fails BadInput {
 fn Diver.pass_second(edit self, to: Depth) {
   tissue.pass_second(edit @tissues, pressure.inhaled(@depth, to, @mix))
   @depth = to
+  if not tissue.all_tolerate(@tissues, to) { @breach = extended(@breach, to, @ceiling()) }
+}
+
+// Adds a second that ended above the ceiling to a student's record.
+fn extended(breach: Breach?, depth_mm: Depth, ceiling: Ceiling) -> Breach {
+  var record = breach else Breach { seconds: 0, depth_mm, ceiling }
+  record.seconds += 1
+  is_worst = ceiling.depth_mm - depth_mm > record.ceiling.depth_mm - record.depth_mm
+  if is_worst { Breach { ..record, depth_mm, ceiling } } else { record }
 }
 
 export fn Diver.depth_mm(self) -> Int { @depth }
+
+// None if the student has never been over a limit. Nothing clears it, not even a surface break.
+export fn Diver.breach(self) -> Breach? { @breach }
 
 // What the compartment in that row of the table holds, or none if there's no such row.
 export fn Diver.loading(self, compartment: Int) -> Loading? {
@@ -123,7 +150,7 @@ export fn Diver.loading(self, compartment: Int) -> Loading? {
 // way up, so a ceiling of 0 doesn't mean that there are no stops.
 export fn Diver.ceiling(self) -> Ceiling {
   claim every depth: Depth {
-    (depth >= result.depth_mm) == @tissues.all(held => held.tolerates(depth))
+    (depth >= result.depth_mm) == tissue.all_tolerate(@tissues, depth)
   }
 
   claim (result.compartment is none) == (result.depth_mm == 0)

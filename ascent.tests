@@ -21,6 +21,16 @@ fn Diver.microbars(self, compartment: Int) -> Int {
   loading.nitrogen_microbar
 }
 
+// This goes by the numbers that the simulator is given.
+fn Diver.is_over_a_limit(self) -> Bool {
+  for row in 0..@tissues.size {
+    loading = @loading(row) else panic("the table has that row")
+    if loading.nitrogen_microbar > loading.limit_microbar { return true }
+  }
+
+  false
+}
+
 fn Diver.visit(edit self, depth: Int, seconds: Int) {
   @move_to(depth, 2 * minute)
   @stay(seconds)
@@ -164,4 +174,47 @@ test "the first of two equal compartments is the one responsible" {
   var diver = Diver.new([classroom[0], classroom[2], classroom[2]])
   diver.visit(40_000, 10 * hour)
   expect diver.ceiling().compartment == 1
+}
+
+test "a breach in the middle of a fast-forward is recorded, and outlasts a surface break" {
+  var diver = Diver.new(classroom)
+  diver.visit(40_000, 25 * minute)
+  expect diver.breach() is none
+
+  diver.move_to(0, minute)
+  worst = diver.ceiling()
+  diver.stay(48 * hour)
+  expect diver.ceiling().depth_mm == 0
+  expect diver.breach() is some(breach) and breach.depth_mm == 0 and breach.ceiling == worst
+}
+
+test "the record matches what someone watching every second would write down" (moves: Moves) {
+  var diver = Diver.new(classroom), seen = List<(Depth, Ceiling)>()
+  diver.visit(40_000, 25 * minute)
+  for move in moves {
+    var watched = copy diver
+    from = diver.depth
+    to = move.depth(from)
+    diver.play(move)
+
+    watched.set_mix(move.mix)
+    for k in 1..=move.seconds {
+      watched.move_to(from + (to - from) * k / move.seconds, 1)
+      if watched.is_over_a_limit() { seen.push((watched.depth, watched.ceiling())) }
+    }
+  }
+
+  worst = seen.max_by(((depth, ceiling)) => ceiling.depth_mm - depth)
+  expect diver.breach()
+    == worst.map(((depth_mm, ceiling)) => Breach { seconds: seen.size, depth_mm, ceiling })
+}
+
+test "a student may be exactly at the ceiling, but not a millimetre above it" {
+  var diver = Diver.new([row_of(24 * hour, 1600, 115)])
+  diver.visit(40_000, 1000 * hour)
+  diver.move_to(20_435, 1)
+  expect diver.ceiling().depth_mm == 20_435 and diver.breach() is none
+
+  diver.move_to(20_434, 1)
+  expect diver.breach() is some(breach) and breach.seconds == 1
 }

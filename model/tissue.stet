@@ -41,6 +41,10 @@ pub fn Tissue.after_second(self, inhaled: Nitrogen) -> Tissue {
   }
 }
 
+pub fn all_tolerate(tissues: [Tissue], depth: Depth) -> Bool {
+  tissues.all(tissue => tissue.tolerates(depth))
+}
+
 pub fn pass_second(edit tissues: List<Tissue>, inhaled: Nitrogen) {
   for edit tissue in tissues { tissue = tissue.after_second(inhaled) }
 }
