@@ -6,6 +6,7 @@
 
 must only panic explicitly
 
+import ./model/climb
 import ./model/limit { Limit, Slope, SurfaceLimit }
 import ./model/pressure { Depth, Mix }
 import ./model/tissue { HalfTime, Tissue }
@@ -17,6 +18,9 @@ export const max_limit_mbar_per_metre = limit.max_slope
 
 // The longest that one change of depth can take. A stay can be of any length.
 export const max_move_seconds = 24 * 60 * 60
+
+// How fast Diver.ascend_to goes up.
+export const ascent_mm_per_second = climb.speed
 
 // The nitrogen in air, in parts per thousand.
 export const air_per_mille: Int = pressure.air
@@ -116,6 +120,19 @@ export fn Diver.stay(edit self, seconds: Int) fails BadInput {
     @pass_second(@depth)
   }
 }
+
+// Goes up to a depth that's no deeper than the present one, at ascent_mm_per_second. It doesn't
+// stop at the ceiling.
+export fn Diver.ascend_to(edit self, depth_mm: Int) fails BadInput {
+  to = Depth.of(depth_mm) else fail :depth
+  if to > @depth { fail :depth }
+
+  while @depth > to { @pass_second(climb.one_second_up(@depth, to)) }
+}
+
+// Where an ascent to the surface or to a stop would be after one more second. To animate one, pass
+// this to Diver.move_to with 1 second.
+export fn Diver.next_ascent_depth_mm(self) -> Int { climb.one_second_up(@depth, 0) }
 
 // All time passes through here, so fast-forwarding can't differ from playing second by second.
 fn Diver.pass_second(edit self, to: Depth) {

@@ -74,6 +74,21 @@ test "fast-forwarding is the same as playing second by second" (moves: Moves) {
   }
 }
 
+test "an ascent is the same as playing it second by second" (bottom: Depth, mix: Mix) {
+  var fast = Diver.new(classroom)
+  fast.set_mix(mix)
+  fast.visit(bottom, 10 * minute)
+  var slow = copy fast, seconds = 0
+
+  fast.ascend_to(0)
+  while slow.depth_mm() > 0 {
+    slow.move_to(slow.next_ascent_depth_mm(), 1)
+    seconds += 1
+  }
+
+  expect fast == slow and seconds == bottom.ceil_div(150)
+}
+
 // The textbook solution for a steady change of depth (Schreiner's equation), in bars and metres.
 fn schreiner(start: F64, half_time: F64, share: F64, from: F64, to: F64, seconds: F64) -> F64 {
   k = (2.0).ln() / half_time
@@ -134,9 +149,11 @@ test "bad input is refused, and changes nothing" {
   expect diver.move_to(each(-1, max_depth_mm + 1, Int.min_value()), 1) fails :depth
   expect diver.move_to(9000, each(-1, 0, max_move_seconds + 1)) fails :seconds
   expect diver.move_to(10_000, -1) fails :seconds
+  expect diver.ascend_to(each(-1, 10_001)) fails :depth
   expect diver.stay(-1) fails :seconds
   expect diver.set_mix(each(-1, 1001)) fails :mix
   diver.move_to(10_000, 0)
+  diver.ascend_to(10_000)
   expect diver == before
 
   diver.move_to(max_depth_mm, max_move_seconds)
