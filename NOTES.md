@@ -21,3 +21,4 @@
 ## Other rules
 - Limits are judged at the end of each second, and being exactly at one is allowed.
 - When compartments tie, the first in the table is the one that's named.
+- A plan keeps the present mix to the surface. It doesn't look ahead to a change of mix.

@@ -8,6 +8,7 @@ must only panic explicitly
 
 import ./model/climb
 import ./model/limit { Limit, Slope, SurfaceLimit }
+import ./model/planner { Plan, Trap }
 import ./model/pressure { Depth, Mix }
 import ./model/tissue { HalfTime, Tissue }
 
@@ -21,6 +22,9 @@ export const max_move_seconds = 24 * 60 * 60
 
 // How fast Diver.ascend_to goes up.
 export const ascent_mm_per_second = climb.speed
+
+// The distance between the levels at which a plan may stop.
+export const stop_spacing_mm = planner.stop_spacing
 
 // The nitrogen in air, in parts per thousand.
 export const air_per_mille: Int = pressure.air
@@ -65,6 +69,13 @@ pub data Breach {
   // Where the ceiling was then, and which compartment set it.
   ceiling: Ceiling,
 }
+
+// Why no stops can be promised to keep the student within every limit.
+pub type NoPlan =
+  // A limit is broken right now. There's a plan again once the student is at or below the ceiling.
+  | above_ceiling(Ceiling)
+  // The mix has too much nitrogen for the instructor's limits.
+  | trapped(Trap)
 
 // One student. Keep the same Diver from one dive to the next, so that its nitrogen carries over.
 pub type Diver {
@@ -150,6 +161,14 @@ fn extended(breach: Breach?, depth_mm: Depth, ceiling: Ceiling) -> Breach {
 }
 
 export fn Diver.depth_mm(self) -> Int { @depth }
+
+// The stops from here to the surface, on the present mix. To follow them, call Diver.ascend_to and
+// Diver.stay for each, and then Diver.ascend_to with 0. After doing anything else, even staying
+// longer, ask again.
+export fn Diver.plan(self) -> Plan fails NoPlan {
+  if not tissue.all_tolerate(@tissues, @depth) { fail :above_ceiling(@ceiling()) }
+  planner.plan(@tissues, @depth, @mix) catch trap { fail :trapped(trap) }
+}
 
 // None if the student has never been over a limit. Nothing clears it, not even a surface break.
 export fn Diver.breach(self) -> Breach? { @breach }

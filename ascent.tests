@@ -235,3 +235,102 @@ test "a student may be exactly at the ceiling, but not a millimetre above it" {
   diver.move_to(20_434, 1)
   expect diver.breach() is some(breach) and breach.seconds == 1
 }
+
+fn at_wreck(seconds: Int) -> Diver {
+  var diver = Diver.new(classroom)
+  diver.visit(40_000, seconds)
+  diver
+}
+
+fn Diver.follow(edit self, plan: Plan) {
+  for stop in plan.stops {
+    @ascend_to(stop.depth_mm)
+    @stay(stop.seconds)
+  }
+
+  @ascend_to(0)
+}
+
+test "a short dive needs no stops, and the surface needs no trip" {
+  expect at_wreck(minute).plan() == Plan { stops: [], seconds_to_surface: 267 }
+  expect Diver.new(classroom).plan() == Plan { stops: [], seconds_to_surface: 0 }
+}
+
+test "the trip back grows for as long as the student lingers" {
+  var diver = at_wreck(15 * minute)
+  for _ in 0..45 {
+    before = diver.plan().seconds_to_surface
+    diver.stay(minute)
+    expect diver.plan().seconds_to_surface > before
+  }
+}
+
+test "a second dive has a longer trip back than the same dive had the first time" {
+  var diver = at_wreck(25 * minute)
+  first = diver.plan()
+  diver.follow(first)
+  diver.stay(hour)
+  diver.visit(40_000, 25 * minute)
+  expect diver.plan().seconds_to_surface > first.seconds_to_surface + 10 * minute
+  expect diver.breach() is none
+}
+
+test "a leaner mix shortens the trip back" {
+  var diver = at_wreck(25 * minute)
+  on_air = diver.plan()
+  diver.set_mix(500)
+  expect diver.plan().seconds_to_surface < on_air.seconds_to_surface
+}
+
+test "there can be a stop when the ceiling is the surface, for gas absorbed on the way up" {
+  var diver = Diver.new([row_of(5 * minute, 1500, 100)])
+  diver.move_to(60_000, 1)
+  expect diver.ceiling().depth_mm == 0 and not diver.plan().stops.is_empty()
+
+  var hasty = copy diver
+  hasty.ascend_to(0)
+  diver.follow(diver.plan())
+  expect hasty.breach() is not none and diver.breach() is none
+}
+
+test "a student between two levels who can't reach the upper one stops where they are" {
+  var diver = at_wreck(1000 * hour)
+  diver.move_to(20_500, 1)
+  expect diver.plan().stops.map(stop => stop.depth_mm)
+    == [20_500, 18_000, 15_000, 12_000, 9000, 6000, 3000]
+}
+
+test "after a missed stop there's no plan until the student is back below the ceiling" {
+  var diver = at_wreck(25 * minute)
+  diver.ascend_to(0)
+  expect diver.plan() fails :above_ceiling(Ceiling { compartment: some(1), .. })
+
+  diver.move_to(9000, 30)
+  recorded = diver.breach()
+  diver.follow(diver.plan())
+  expect recorded is not none and diver.breach() == recorded and diver.depth_mm() == 0
+}
+
+test "a mix that can never clear a stop is reported, and a leaner one gets a plan" {
+  // Air at 3 metres has 1027 mbar of nitrogen, which this slow compartment can't bring up.
+  var diver = Diver.new([classroom[0], row_of(hour, 1010, 100)])
+  diver.visit(20_000, hour)
+  expect diver.plan() fails :trapped(Trap { depth_mm: 3000, compartment: 1 })
+
+  diver.set_mix(700)
+  diver.follow(diver.plan())
+  expect diver.breach() is none
+}
+
+test "a slow compartment that fills during another's stop is noticed" {
+  // The second row could go up at first, but not after the wait that the first one needs.
+  rows = [row_of(10 * minute, 1310, 100), row_of(hour, 1000, 100)]
+  var both = Diver.new(rows), slow = Diver.new(rows[1..])
+  for move in [(30_000, 1), (30_000, 3 * minute), (3000, 1)] {
+    both.play(Move { place: :at(move.0), seconds: move.1, mix: 1000 })
+    slow.play(Move { place: :at(move.0), seconds: move.1, mix: 1000 })
+  }
+
+  expect slow.plan().stops.is_empty()
+  expect both.plan() fails :trapped(Trap { depth_mm: 3000, compartment: 1 })
+}
