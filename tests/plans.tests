@@ -1,0 +1,135 @@
+// Tries plans for generated tables and dives, using only what the simulator can call.
+
+import ../ascent { Compartment, Diver }
+import ../model/planner { Plan, Stop }
+
+// Short half-times keep the stops short. The limits go down to the least that's allowed.
+type HalfTime = Int where 1 <= it <= 600
+type SurfaceLimit = Int where 1000 <= it <= 3000
+type Slope = Int where 100 <= it <= 200
+data Row { half_time: HalfTime, at_surface: SurfaceLimit, slope: Slope }
+type Rows = List<Row> where 1 <= it.size <= 4
+
+type Depth = Int where 0 <= it <= 50_000
+type Seconds = Int where 1 <= it <= 900
+type Oxygen = Int where 0 <= it <= 1000
+data Visit { depth: Depth, travel: Seconds, stay: Seconds, oxygen: Oxygen }
+type Visits = List<Visit> where it.size <= 3
+
+// Every dive begins with enough time at depth to need stops, as a rule.
+fn dive(rows: Rows, visits: Visits) -> Diver {
+  var diver = Diver.new(rows.map(row => Compartment {
+    half_time_seconds: row.half_time,
+    surface_limit_mbar: row.at_surface,
+    limit_mbar_per_metre: row.slope,
+  }))
+
+  diver.move_to(35_000, 60)
+  diver.stay(600)
+  for visit in visits {
+    diver.set_mix(1000 - visit.oxygen)
+    diver.move_to(visit.depth, visit.travel)
+    diver.stay(visit.stay)
+  }
+
+  diver
+}
+
+fn is_over(diver: Diver, row: Int) -> Bool {
+  diver.loading(row) is some(held) and held.nitrogen_microbar > held.limit_microbar
+}
+
+fn first_over(diver: Diver, rows: Rows) -> Size? {
+  for row in 0..rows.size {
+    if is_over(diver, row) { return row }
+  }
+
+  none
+}
+
+// The first row that would be over its limit at any second of a climb.
+fn first_hurt_by_climb(start: Diver, rows: Rows, to: Int) -> Size? {
+  var diver = copy start, hurt = List<Size>()
+  while diver.depth_mm() > to {
+    diver.move_to(diver.next_ascent_depth_mm(), 1)
+    if first_over(diver, rows) is some(row) { hurt.push(row) }
+  }
+
+  hurt.min()
+}
+
+// The slow, obvious planner. At each level it tries the climb, and waits a second if that hurts. It
+// gives up when a climb still hurts after the tissues have stopped changing.
+fn plain_plan(start: Diver, rows: Rows) -> Plan? {
+  if first_over(start, rows) is not none { return none }
+
+  var diver = copy start, plan = Plan { stops: [], seconds_to_surface: 0 }
+  while diver.depth_mm() > 0 {
+    depth_mm = diver.depth_mm()
+    level = if depth_mm % 3000 == 0 { depth_mm - 3000 } else { depth_mm - depth_mm % 3000 }
+    var stop: Stop? = none, seconds = 0
+    while first_hurt_by_climb(diver, rows, level) is some(compartment) {
+      before = copy diver
+      diver.stay(1)
+      if diver == before { return none }
+      seconds += 1
+      stop = Stop { depth_mm, seconds, compartment }
+    }
+
+    if stop is some(made) { plan.stops.push(made) }
+    diver.ascend_to(level)
+    plan.seconds_to_surface += seconds + (depth_mm - level).ceil_div(150)
+  }
+
+  plan
+}
+
+fn plan_or_none(diver: Diver) -> Plan? {
+  some(diver.plan()) catch _ { none }
+}
+
+test "the plan is the one that a plain search finds" (rows: Rows, visits: Visits) {
+  diver = dive(rows, visits)
+  expect plan_or_none(diver) == plain_plan(diver, rows)
+}
+
+test "a student who follows the stops is within every limit at every second" (
+  rows: Rows,
+  visits: Visits,
+) {
+  var diver = dive(rows, visits), seconds = 0
+  plan = plan_or_none(diver) else return
+  recorded = diver.breach()
+
+  for (depth, stay) in plan.stops.map(stop => (stop.depth_mm, stop.seconds)) + [(0, 600)] {
+    var stayed = 0
+    while diver.depth_mm() > depth or stayed < stay {
+      if diver.depth_mm() == depth { stayed += 1 }
+      diver.move_to(max(diver.next_ascent_depth_mm(), depth), 1)
+      seconds += 1
+      expect first_over(diver, rows) is none
+    }
+  }
+
+  expect diver.breach() == recorded and seconds == plan.seconds_to_surface + 600
+}
+
+test "asking again on the way up gives the rest of the same plan" (rows: Rows, visits: Visits) {
+  var diver = dive(rows, visits)
+  var rest = plan_or_none(diver) else return
+  while rest.seconds_to_surface > 0 {
+    if rest.stops.first() is some(stop) and stop.depth_mm == diver.depth_mm() {
+      diver.stay(1)
+      rest.stops[0].seconds -= 1
+      if rest.stops[0].seconds == 0 { rest.stops.remove(0) }
+    } else {
+      diver.move_to(diver.next_ascent_depth_mm(), 1)
+    }
+
+    // Planning at every second of a long ascent would be slow, so this samples them.
+    rest.seconds_to_surface -= 1
+    if rest.seconds_to_surface % 37 == 0 { expect diver.plan() == rest }
+  }
+
+  expect diver.depth_mm() == 0
+}
