@@ -9,7 +9,7 @@ must only panic explicitly
 import ./model/climb
 import ./model/limit { Limit, Slope, SurfaceLimit }
 import ./model/planner { Plan, Trap }
-import ./model/pressure { Depth, Mix }
+import ./model/pressure { Depth, Mix, Move, MoveSeconds }
 import ./model/tissue { HalfTime, Tissue }
 
 export const max_depth_mm = pressure.max_depth
@@ -18,7 +18,7 @@ export const max_surface_limit_mbar = limit.max_surface_limit
 export const max_limit_mbar_per_metre = limit.max_slope
 
 // The longest that one change of depth can take. A stay can be of any length.
-export const max_move_seconds = 24 * 60 * 60
+export const max_move_seconds = pressure.max_move_seconds
 
 // How fast Diver.ascend_to goes up.
 export const ascent_mm_per_second = climb.speed
@@ -79,9 +79,9 @@ pub type NoPlan =
 
 // One student. Keep the same Diver from one dive to the next, so that its nitrogen carries over.
 pub type Diver {
-  tissues: List<Tissue>,
-  depth: Depth = 0,
-  mix: Mix = pressure.air,
+  pub readonly tissues: List<Tissue>,
+  pub readonly depth: Depth = 0,
+  pub readonly mix: Mix = pressure.air,
   breach: Breach? = none,
 }
 
@@ -103,6 +103,9 @@ export fn Diver.new(compartments: [Compartment]) -> Diver fails BadTable {
 // Sets the nitrogen in the tank, from 0 to 1000 parts per thousand. It's breathed from now on,
 // except at the surface, where the student breathes air.
 export fn Diver.set_mix(edit self, nitrogen_per_mille: Int) fails BadInput {
+  claim succeeds == (0 <= nitrogen_per_mille <= 1000)
+  claim self == if fails { old self } else { Diver { ..old self, mix: nitrogen_per_mille } }
+
   @mix = Mix.of(nitrogen_per_mille) else fail :mix
 }
 
@@ -110,24 +113,57 @@ export fn Diver.set_mix(edit self, nitrogen_per_mille: Int) fails BadInput {
 // `from + (depth_mm - from) * k / seconds`, as C works that out in int64_t. A change of depth takes
 // from 1 to max_move_seconds, and a move to the present depth is a stay.
 export fn Diver.move_to(edit self, depth_mm: Int, seconds: Int) fails BadInput {
-  from = @depth
-  to = Depth.of(depth_mm) else fail :depth
-  if to == from { return @stay(seconds) }
-  if not 1 <= seconds <= max_move_seconds { fail :seconds }
+  spec start = old self
+  spec is_stay = depth_mm == start.depth
 
+  claim succeeds
+    == if is_stay {
+      seconds >= 0
+    } else {
+      0 <= depth_mm <= max_depth_mm and 1 <= seconds <= max_move_seconds
+    }
+
+  claim if fails { self == start } else { @depth == depth_mm }
+  claim if succeeds and is_stay { @has_stayed(start, seconds) }
+  claim if succeeds and not is_stay {
+    @has_moved(start, Move { from: start.depth, to: depth_mm, seconds }, seconds)
+  }
+
+  to = Depth.of(depth_mm) else fail :depth
+  if to == @depth { return @stay(seconds) }
+
+  move = Move { from: @depth, to, seconds: MoveSeconds.of(seconds) else fail :seconds }
   for elapsed in 0..seconds {
-    @pass_second(pressure.depth_along(from, to, elapsed + 1, seconds))
+    invariant @has_moved(start, move, elapsed) and @depth == move.depth_at(elapsed)
+
+    @pass_second(move.depth_at(elapsed + 1))
   }
 }
 
 // Stays at the present depth for 0 or more seconds. At depth 0, this is a surface break.
 export fn Diver.stay(edit self, seconds: Int) fails BadInput {
+  spec start = old self
+
+  claim succeeds == (seconds >= 0)
+  claim if fails { self == start } else { @has_stayed(start, seconds) }
+
   if seconds < 0 { fail :seconds }
 
   inhaled = pressure.inhaled(@depth, @depth, @mix)
-  for _ in 0..seconds {
+  for elapsed in 0..seconds {
+    invariant @has_stayed(start, elapsed)
+
     // Once every tissue has settled, more time changes nothing.
-    if @tissues.all(tissue => tissue.nitrogen == inhaled) { return }
+    if @tissues.all(held => held.nitrogen == inhaled) {
+      prove every row, held in start.tissues {
+        @tissues[row] == held.after_stay(inhaled, seconds)
+      } by {
+        tissue.stays_settled(held, inhaled, elapsed, seconds)
+      }
+
+      return
+    }
+
     @pass_second(@depth)
   }
 }
@@ -158,6 +194,20 @@ fn extended(breach: Breach?, depth_mm: Depth, ceiling: Ceiling) -> Breach {
   record.seconds += 1
   is_worst = ceiling.depth_mm - depth_mm > record.ceiling.depth_mm - record.depth_mm
   if is_worst { Breach { ..record, depth_mm, ceiling } } else { record }
+}
+
+pub spec fn Diver.has_stayed(self, start: Diver, seconds: Int) -> Bool {
+  inhaled = pressure.inhaled(start.depth, start.depth, start.mix)
+  @depth == start.depth
+    and @mix == start.mix
+    and @tissues.size == start.tissues.size
+    and every row, held in start.tissues { @tissues[row] == held.after_stay(inhaled, seconds) }
+}
+
+pub spec fn Diver.has_moved(self, start: Diver, move: Move, elapsed: Int) -> Bool {
+  @mix == start.mix
+    and @tissues.size == start.tissues.size
+    and every row, held in start.tissues { @tissues[row] == held.after_move(move, @mix, elapsed) }
 }
 
 export fn Diver.depth_mm(self) -> Int { @depth }

@@ -36,13 +36,13 @@ fn Diver.visit(edit self, depth: Int, seconds: Int) {
   @stay(seconds)
 }
 
-// One move of a generated dive. It may be a stay, and it may be at the surface.
+// One step of a generated dive. It may be a stay, and it may be at the surface.
 type Place = surface | same | at(Depth)
-type MoveSeconds = Int where 1 <= it <= 900
-data Move { place: Place, seconds: MoveSeconds, mix: Mix }
-type Moves = List<Move> where it.size <= 6
+type StepSeconds = Int where 1 <= it <= 900
+data Step { place: Place, seconds: StepSeconds, mix: Mix }
+type Steps = List<Step> where it.size <= 6
 
-fn Move.depth(self, from: Depth) -> Depth {
+fn Step.depth(self, from: Depth) -> Depth {
   match @place {
     :surface => 0
     :same => from
@@ -50,9 +50,9 @@ fn Move.depth(self, from: Depth) -> Depth {
   }
 }
 
-fn Diver.play(edit self, move: Move) {
-  @set_mix(move.mix)
-  @move_to(move.depth(@depth), move.seconds)
+fn Diver.play(edit self, step: Step) {
+  @set_mix(step.mix)
+  @move_to(step.depth(@depth), step.seconds)
 }
 
 test "a new diver has the nitrogen of air at the surface" {
@@ -61,15 +61,15 @@ test "a new diver has the nitrogen of air at the surface" {
   expect diver.loading(-1) is none and diver.loading(3) is none
 }
 
-test "fast-forwarding is the same as playing second by second" (moves: Moves) {
+test "fast-forwarding is the same as playing second by second" (steps: Steps) {
   var fast = Diver.new(classroom), slow = Diver.new(classroom)
-  for move in moves {
+  for step in steps {
     from = fast.depth_mm()
-    to = move.depth(fast.depth)
-    fast.play(move)
+    to = step.depth(fast.depth)
+    fast.play(step)
 
-    slow.set_mix(move.mix)
-    for k in 1..=move.seconds { slow.move_to(from + (to - from) * k / move.seconds, 1) }
+    slow.set_mix(step.mix)
+    for k in 1..=step.seconds { slow.move_to(from + (to - from) * k / step.seconds, 1) }
     expect fast == slow
   }
 }
@@ -205,18 +205,18 @@ test "a breach in the middle of a fast-forward is recorded, and outlasts a surfa
   expect diver.breach() is some(breach) and breach.depth_mm == 0 and breach.ceiling == worst
 }
 
-test "the record matches what someone watching every second would write down" (moves: Moves) {
+test "the record matches what someone watching every second would write down" (steps: Steps) {
   var diver = Diver.new(classroom), seen = List<(Depth, Ceiling)>()
   diver.visit(40_000, 25 * minute)
-  for move in moves {
+  for step in steps {
     var watched = copy diver
     from = diver.depth
-    to = move.depth(from)
-    diver.play(move)
+    to = step.depth(from)
+    diver.play(step)
 
-    watched.set_mix(move.mix)
-    for k in 1..=move.seconds {
-      watched.move_to(from + (to - from) * k / move.seconds, 1)
+    watched.set_mix(step.mix)
+    for k in 1..=step.seconds {
+      watched.move_to(from + (to - from) * k / step.seconds, 1)
       if watched.is_over_a_limit() { seen.push((watched.depth, watched.ceiling())) }
     }
   }
@@ -326,9 +326,9 @@ test "a slow compartment that fills during another's stop is noticed" {
   // The second row could go up at first, but not after the wait that the first one needs.
   rows = [row_of(10 * minute, 1310, 100), row_of(hour, 1000, 100)]
   var both = Diver.new(rows), slow = Diver.new(rows[1..])
-  for move in [(30_000, 1), (30_000, 3 * minute), (3000, 1)] {
-    both.play(Move { place: :at(move.0), seconds: move.1, mix: 1000 })
-    slow.play(Move { place: :at(move.0), seconds: move.1, mix: 1000 })
+  for step in [(30_000, 1), (30_000, 3 * minute), (3000, 1)] {
+    both.play(Step { place: :at(step.0), seconds: step.1, mix: 1000 })
+    slow.play(Step { place: :at(step.0), seconds: step.1, mix: 1000 })
   }
 
   expect slow.plan().stops.is_empty()

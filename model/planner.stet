@@ -38,7 +38,8 @@ pub fn plan(start: [Tissue], from: Depth, mix: Mix) -> Plan fails Trap {
     level = level_above(depth)
     if wait_until_safe(edit tissues, depth, level, mix) is some(stop) {
       stops.push(stop)
-      seconds_to_surface += stop.seconds
+      seconds_to_surface = seconds_to_surface.checked_add(stop.seconds)
+        else panic("every one of these seconds was rehearsed, so there can't be 2^63 of them")
     }
 
     while depth > level {

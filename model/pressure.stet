@@ -38,9 +38,15 @@ pub fn inhaled(from: Depth, to: Depth, mix: Mix) -> Nitrogen {
   (ambient(from) + ambient(to)) / 2000 * breathed
 }
 
-// Where a steady move that takes `seconds` has got to, rounded toward where it began.
-pub fn depth_along(from: Depth, to: Depth, elapsed: Int, seconds: Int) -> Depth {
-  require 0 <= elapsed <= seconds, 1 <= seconds <= 1 << 32
+pub const max_move_seconds = 24 * 60 * 60
+pub type MoveSeconds = Int where 1 <= it <= max_move_seconds
 
-  from + (to - from) * elapsed / seconds
+// A change of depth at a steady speed.
+pub data Move { from: Depth, to: Depth, seconds: MoveSeconds }
+
+// Where a move has got to, rounded toward where it began.
+pub fn Move.depth_at(self, elapsed: Int) -> Depth {
+  require 0 <= elapsed <= @seconds
+
+  @from + (@to - @from) * elapsed / @seconds
 }

@@ -1,7 +1,7 @@
 // One exponential compartment, which moves forward a second at a time.
 
 import ./limit { Limit }
-import ./pressure { Depth, Nitrogen }
+import ./pressure { Depth, Mix, Move, Nitrogen }
 
 pub const max_half_time = 24 * 60 * 60
 
@@ -41,11 +41,31 @@ pub fn Tissue.after_second(self, inhaled: Nitrogen) -> Tissue {
   }
 }
 
+pub spec fn Tissue.after_stay(self, inhaled: Nitrogen, seconds: Int) -> Tissue {
+  if seconds <= 0 { self } else { @after_stay(inhaled, seconds - 1).after_second(inhaled) }
+}
+
+// A settled tissue stays as it is.
+pub proof fn stays_settled(start: Tissue, inhaled: Nitrogen, settled_at: Int, seconds: Int) {
+  require 0 <= settled_at <= seconds, start.after_stay(inhaled, settled_at).nitrogen == inhaled
+  claim start.after_stay(inhaled, seconds) == start.after_stay(inhaled, settled_at)
+}
+
+// The tissue after the first `elapsed` seconds of a steady move.
+pub spec fn Tissue.after_move(self, move: Move, mix: Mix, elapsed: Int) -> Tissue {
+  if not 1 <= elapsed <= move.seconds { return self }
+  inhaled = pressure.inhaled(move.depth_at(elapsed - 1), move.depth_at(elapsed), mix)
+  @after_move(move, mix, elapsed - 1).after_second(inhaled)
+}
+
 pub fn all_tolerate(tissues: [Tissue], depth: Depth) -> Bool {
   tissues.all(tissue => tissue.tolerates(depth))
 }
 
 pub fn pass_second(edit tissues: List<Tissue>, inhaled: Nitrogen) {
+  claim tissues.size == old tissues.size
+  claim every row, held in old tissues { tissues[row] == held.after_second(inhaled) }
+
   for edit tissue in tissues { tissue = tissue.after_second(inhaled) }
 }
 
