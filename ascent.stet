@@ -84,6 +84,7 @@ pub type Diver {
   pub readonly mix: Mix = pressure.air,
   breach: Breach? = none,
 }
+  claim not @tissues.is_empty()
 
 // A student who is at the surface, hasn't dived lately, and has air in the tank.
 export fn Diver.new(compartments: [Compartment]) -> Diver fails BadTable {
@@ -147,11 +148,15 @@ export fn Diver.stay(edit self, seconds: Int) fails BadInput {
   claim succeeds == (seconds >= 0)
   claim if fails { self == start } else { @has_stayed(start, seconds) }
 
+  // Waiting never takes a student over a limit.
+  claim if start.is_within_limits() { @is_within_limits() and @breach == start.breach }
+
   if seconds < 0 { fail :seconds }
 
   inhaled = pressure.inhaled(@depth, @depth, @mix)
   for elapsed in 0..seconds {
     invariant @has_stayed(start, elapsed)
+    invariant if start.is_within_limits() { @is_within_limits() and @breach == start.breach }
 
     // Once every tissue has settled, more time changes nothing.
     if @tissues.all(held => held.nitrogen == inhaled) {
@@ -171,10 +176,25 @@ export fn Diver.stay(edit self, seconds: Int) fails BadInput {
 // Goes up to a depth that's no deeper than the present one, at ascent_mm_per_second. It doesn't
 // stop at the ceiling.
 export fn Diver.ascend_to(edit self, depth_mm: Int) fails BadInput {
+  spec start = old self
+
+  claim succeeds == (0 <= depth_mm <= start.depth)
+  claim if fails { self == start } else { @depth == depth_mm and @is_climbing(start, depth_mm) }
+  claim if succeeds and start.is_within_limits() and start.can_climb(depth_mm) {
+    @is_within_limits() and @breach == start.breach
+  }
+
   to = Depth.of(depth_mm) else fail :depth
   if to > @depth { fail :depth }
 
-  while @depth > to { @pass_second(climb.one_second_up(@depth, to)) }
+  while @depth > to {
+    invariant @depth >= to and @is_climbing(start, to)
+    invariant if start.is_within_limits() and start.can_climb(to) {
+      @is_within_limits() and @can_climb(to) and @breach == start.breach
+    }
+
+    @pass_second(climb.one_second_up(@depth, to))
+  }
 }
 
 // Where an ascent to the surface or to a stop would be after one more second. To animate one, pass
@@ -183,9 +203,16 @@ export fn Diver.next_ascent_depth_mm(self) -> Int { climb.one_second_up(@depth, 
 
 // All time passes through here, so fast-forwarding can't differ from playing second by second.
 fn Diver.pass_second(edit self, to: Depth) {
+  // A second is recorded exactly when it ends with a compartment over its limit.
+  claim if @is_within_limits() {
+    @breach == old @breach
+  } else {
+    @breach?.seconds == ((old @breach)?.seconds else 0) + 1
+  }
+
   tissue.pass_second(edit @tissues, pressure.inhaled(@depth, to, @mix))
   @depth = to
-  if not tissue.all_tolerate(@tissues, to) { @breach = extended(@breach, to, @ceiling()) }
+  if not @is_within_limits() { @breach = extended(@breach, to, @ceiling()) }
 }
 
 // Adds a second that ended above the ceiling to a student's record.
@@ -210,13 +237,35 @@ pub spec fn Diver.has_moved(self, start: Diver, move: Move, elapsed: Int) -> Boo
     and every row, held in start.tissues { @tissues[row] == held.after_move(move, @mix, elapsed) }
 }
 
+// Whether this is somewhere on the climb that `start` would make to `to`.
+pub spec fn Diver.is_climbing(self, start: Diver, to: Depth) -> Bool {
+  @mix == start.mix and @tissues.size == start.tissues.size and every row, held in start.tissues {
+    climb.after(@tissues[row], @depth, to, @mix) == climb.after(held, start.depth, to, @mix)
+  }
+}
+
+pub spec fn Diver.can_climb(self, to: Depth) -> Bool {
+  every held in @tissues { climb.keeps_limit(held, @depth, to, @mix) }
+}
+
+pub fn Diver.is_within_limits(self) -> Bool { @tissues.all(held => held.tolerates(@depth)) }
+
 export fn Diver.depth_mm(self) -> Int { @depth }
 
 // The stops from here to the surface, on the present mix. To follow them, call Diver.ascend_to and
 // Diver.stay for each, and then Diver.ascend_to with 0. After doing anything else, even staying
 // longer, ask again.
 export fn Diver.plan(self) -> Plan fails NoPlan {
-  if not tissue.all_tolerate(@tissues, @depth) { fail :above_ceiling(@ceiling()) }
+  claim if succeeds {
+    @is_within_limits()
+      and every held in @tissues { planner.keeps_limit(held, @depth, result.stops, 0, @mix) }
+  }
+
+  claim if succeeds {
+    every stop in result.stops { stop.seconds > 0 }
+  }
+
+  if not @is_within_limits() { fail :above_ceiling(@ceiling()) }
   planner.plan(@tissues, @depth, @mix) catch trap { fail :trapped(trap) }
 }
 
@@ -236,7 +285,7 @@ export fn Diver.loading(self, compartment: Int) -> Loading? {
 // way up, so a ceiling of 0 doesn't mean that there are no stops.
 export fn Diver.ceiling(self) -> Ceiling {
   claim every depth: Depth {
-    (depth >= result.depth_mm) == tissue.all_tolerate(@tissues, depth)
+    (depth >= result.depth_mm) == @tissues.all(held => held.tolerates(depth))
   }
 
   claim (result.compartment is none) == (result.depth_mm == 0)

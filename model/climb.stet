@@ -15,10 +15,49 @@ pub fn one_second_up(from: Depth, to: Depth) -> Depth {
   max((from - 1) / speed * speed, to)
 }
 
+// A tissue at the top of a climb.
+pub spec fn after(held: Tissue, from: Depth, to: Depth, mix: Mix) -> Tissue {
+  decreases from
+
+  if from <= to { return held }
+  next = one_second_up(from, to)
+  after(held.after_second(pressure.inhaled(from, next, mix)), next, to, mix)
+}
+
 // Whether a tissue is within its limit after each second of a climb, counting what it absorbs.
+pub spec fn keeps_limit(held: Tissue, from: Depth, to: Depth, mix: Mix) -> Bool {
+  decreases from
+
+  if from <= to { return true }
+  next = one_second_up(from, to)
+  later = held.after_second(pressure.inhaled(from, next, mix))
+  later.tolerates(next) and keeps_limit(later, next, to, mix)
+}
+
+// A climb that passes a multiple of the speed is the same as two climbs that meet there.
+pub proof fn splits(held: Tissue, from: Depth, middle: Depth, to: Depth, mix: Mix) {
+  require to <= middle <= from, middle == from or middle % speed == 0
+  decreases from
+
+  spec halfway = after(held, from, middle, mix)
+
+  claim after(held, from, to, mix) == after(halfway, middle, to, mix)
+  claim keeps_limit(held, from, to, mix)
+    == (keeps_limit(held, from, middle, mix) and keeps_limit(halfway, middle, to, mix))
+
+  if middle < from {
+    next = one_second_up(from, to)
+    splits(held.after_second(pressure.inhaled(from, next, mix)), next, middle, to, mix)
+  }
+}
+
 pub fn is_safe(start: Tissue, from: Depth, to: Depth, mix: Mix) -> Bool {
+  claim result == keeps_limit(start, from, to, mix)
+
   var held = start, depth = from
   while depth > to {
+    invariant keeps_limit(start, from, to, mix) == keeps_limit(held, depth, to, mix)
+
     next = one_second_up(depth, to)
     held = held.after_second(pressure.inhaled(depth, next, mix))
     if not held.tolerates(next) { return false }

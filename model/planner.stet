@@ -31,10 +31,85 @@ pub data Trap {
   compartment: Size,
 }
 
+// Where a student is after following some stops.
+pub spec fn depth_after(from: Depth, stops: [Stop]) -> Depth {
+  if stops.last() is some(stop) { stop.depth_mm } else { from }
+}
+
+// A tissue at the end of the last of some stops.
+pub spec fn after_stops(held: Tissue, from: Depth, stops: [Stop], mix: Mix) -> Tissue {
+  stop = stops.last() else return held
+  earlier = stops[..stops.size - 1]
+  left = after_stops(held, from, earlier, mix)
+  arrived = climb.after(left, depth_after(from, earlier), stop.depth_mm, mix)
+  arrived.after_stay(pressure.inhaled(stop.depth_mm, stop.depth_mm, mix), stop.seconds)
+}
+
+// Whether following some stops and then climbing to `to` only ever goes up, and keeps a tissue
+// within its limit through every climb. Waiting can't take it over (Diver.stay).
+pub spec fn keeps_limit(held: Tissue, from: Depth, stops: [Stop], to: Depth, mix: Mix) -> Bool {
+  decreases stops.size
+
+  depth = depth_after(from, stops)
+  if to > depth or not climb.keeps_limit(after_stops(held, from, stops, mix), depth, to, mix) {
+    return false
+  }
+
+  stops.is_empty() or keeps_limit(held, from, stops[..stops.size - 1], depth, mix)
+}
+
+// If a whole route keeps a tissue's limit, so does the part that leads to any one stop.
+pub proof fn keeps_limit_up_to(
+  held: Tissue,
+  from: Depth,
+  stops: [Stop],
+  to: Depth,
+  mix: Mix,
+  at: Int,
+) {
+  require keeps_limit(held, from, stops, to, mix), 0 <= at < stops.size
+  decreases stops.size
+  claim keeps_limit(held, from, stops[..at], stops[at].depth_mm, mix)
+
+  last = stops.size - 1
+  if at < last {
+    keeps_limit_up_to(held, from, stops[..last], stops[last].depth_mm, mix, at)
+  }
+}
+
+// Whether a rehearsal has safely reached `depth` by these stops, with `tissues` as the outcome.
+spec fn has_reached(
+  tissues: [Tissue],
+  start: [Tissue],
+  from: Depth,
+  stops: [Stop],
+  depth: Depth,
+  mix: Mix,
+) -> Bool {
+  tissues.size == start.size and every row, held in start {
+    keeps_limit(held, from, stops, depth, mix)
+      and tissues[row]
+        == climb.after(after_stops(held, from, stops, mix), depth_after(from, stops), depth, mix)
+  }
+}
+
 pub fn plan(start: [Tissue], from: Depth, mix: Mix) -> Plan fails Trap {
+  claim if succeeds {
+    every held in start { keeps_limit(held, from, result.stops, 0, mix) }
+  }
+
+  claim if succeeds {
+    every stop in result.stops { stop.seconds > 0 }
+  }
+
   var tissues = copy start, depth = from
-  var stops = List<Stop>(), seconds_to_surface = 0
+  var stops = List<Stop>(), seconds_to_surface = from.ceil_div(climb.speed)
   while depth > 0 {
+    invariant has_reached(tissues, start, from, stops, depth, mix)
+    invariant depth <= depth_after(from, stops)
+    invariant depth == depth_after(from, stops) or depth % climb.speed == 0
+    invariant every stop in stops { stop.seconds > 0 }
+
     level = level_above(depth)
     if wait_until_safe(edit tissues, depth, level, mix) is some(stop) {
       stops.push(stop)
@@ -42,15 +117,39 @@ pub fn plan(start: [Tissue], from: Depth, mix: Mix) -> Plan fails Trap {
         else panic("every one of these seconds was rehearsed, so there can't be 2^63 of them")
     }
 
-    while depth > level {
-      next = climb.one_second_up(depth, level)
-      tissue.pass_second(edit tissues, pressure.inhaled(depth, next, mix))
-      seconds_to_surface += 1
-      depth = next
+    prove has_reached(tissues, start, from, stops, depth, mix)
+    spec ready = tissues
+    prove every held in ready { climb.keeps_limit(held, depth, level, mix) }
+    rehearse_climb(edit tissues, depth, level, mix)
+    prove every row, held in start {
+      keeps_limit(held, from, stops, level, mix)
+        and tissues[row]
+          == climb.after(after_stops(held, from, stops, mix), depth_after(from, stops), level, mix)
+    } by {
+      climb.splits(after_stops(held, from, stops, mix), depth_after(from, stops), depth, level, mix)
     }
+
+    depth = level
   }
 
   Plan { stops, seconds_to_surface }
+}
+
+fn rehearse_climb(edit tissues: List<Tissue>, from: Depth, to: Depth, mix: Mix) {
+  claim tissues.size == old tissues.size
+  claim every row, held in old tissues { tissues[row] == climb.after(held, from, to, mix) }
+
+  var depth = from
+  while depth > to {
+    invariant tissues.size == old tissues.size
+    invariant every row, held in old tissues {
+      climb.after(tissues[row], depth, to, mix) == climb.after(held, from, to, mix)
+    }
+
+    next = climb.one_second_up(depth, to)
+    tissue.pass_second(edit tissues, pressure.inhaled(depth, next, mix))
+    depth = next
+  }
 }
 
 fn level_above(depth: Depth) -> Depth { (depth - 1) / stop_spacing * stop_spacing }
@@ -59,10 +158,25 @@ fn level_above(depth: Depth) -> Depth { (depth - 1) / stop_spacing * stop_spacin
 // can.
 fn wait_until_safe(edit tissues: List<Tissue>, depth: Depth, level: Depth, mix: Mix) -> Stop?
     fails Trap {
+  claim tissues.size == old tissues.size
+  claim if succeeds {
+    every held in tissues { climb.keeps_limit(held, depth, level, mix) }
+  }
+
+  claim if succeeds and result is none { tissues == old tissues }
+  claim if succeeds and result is some(stop) {
+    stop.depth_mm == depth and stop.seconds > 0 and every row, held in old tissues {
+      tissues[row] == held.after_stay(pressure.inhaled(depth, depth, mix), stop.seconds)
+    }
+  }
+
   inhaled = pressure.inhaled(depth, depth, mix)
   var compartment = try first_unsafe(tissues, depth, level, mix)
   var seconds = 0
   loop {
+    invariant seconds >= 0 and compartment < tissues.size and tissues.size == old tissues.size
+    invariant every row, held in old tissues { tissues[row] == held.after_stay(inhaled, seconds) }
+
     // Waiting only helps a tissue that's giving off nitrogen.
     if tissues[compartment].nitrogen <= inhaled { fail Trap { depth_mm: depth, compartment } }
     tissue.pass_second(edit tissues, inhaled)

@@ -58,10 +58,6 @@ pub spec fn Tissue.after_move(self, move: Move, mix: Mix, elapsed: Int) -> Tissu
   @after_move(move, mix, elapsed - 1).after_second(inhaled)
 }
 
-pub fn all_tolerate(tissues: [Tissue], depth: Depth) -> Bool {
-  tissues.all(tissue => tissue.tolerates(depth))
-}
-
 pub fn pass_second(edit tissues: List<Tissue>, inhaled: Nitrogen) {
   claim tissues.size == old tissues.size
   claim every row, held in old tissues { tissues[row] == held.after_second(inhaled) }
