@@ -265,6 +265,15 @@ export fn Diver.plan(self) -> Plan fails NoPlan {
     every stop in result.stops { stop.seconds > 0 }
   }
 
+  // A student within the limits always gets a plan, unless a surface limit is below the nitrogen in
+  // the mix at 3 metres. That's 1027 mbar for air, and at most 1300.
+  claim if @is_within_limits()
+      and every held in @tissues { held.limit.at_surface * 10 >= @mix * 13 } {
+    succeeds
+  }
+
+  claim terminates
+
   if not @is_within_limits() { fail :above_ceiling(@ceiling()) }
   planner.plan(@tissues, @depth, @mix) catch trap { fail :trapped(trap) }
 }

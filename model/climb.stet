@@ -18,6 +18,7 @@ pub fn one_second_up(from: Depth, to: Depth) -> Depth {
 // A tissue at the top of a climb.
 pub spec fn after(held: Tissue, from: Depth, to: Depth, mix: Mix) -> Tissue {
   decreases from
+  claim result.limit == held.limit
 
   if from <= to { return held }
   next = one_second_up(from, to)
@@ -48,6 +49,18 @@ pub proof fn splits(held: Tissue, from: Depth, middle: Depth, to: Depth, mix: Mi
   if middle < from {
     next = one_second_up(from, to)
     splits(held.after_second(pressure.inhaled(from, next, mix)), next, middle, to, mix)
+  }
+}
+
+// A climb is safe if neither the tissue nor the mix has more nitrogen than is allowed at its top.
+pub proof fn is_safe_when_lean(held: Tissue, from: Depth, to: Depth, mix: Mix) {
+  require held.tolerates(to), from <= to or pressure.inhaled(from, from, mix) <= held.limit.at(to)
+  decreases from
+  claim keeps_limit(held, from, to, mix)
+
+  if to < from {
+    next = one_second_up(from, to)
+    is_safe_when_lean(held.after_second(pressure.inhaled(from, next, mix)), next, to, mix)
   }
 }
 

@@ -2,6 +2,7 @@
 // that will later play it.
 
 import ./climb
+import ./limit { Limit }
 import ./pressure { Depth, Mix }
 import ./tissue { Tissue }
 
@@ -93,6 +94,11 @@ spec fn has_reached(
   }
 }
 
+// Whether a limit allows, at the surface, what this mix gives at the last stop.
+pub spec fn suits(limit: Limit, mix: Mix) -> Bool {
+  pressure.inhaled(stop_spacing, stop_spacing, mix) <= limit.at(0)
+}
+
 pub fn plan(start: [Tissue], from: Depth, mix: Mix) -> Plan fails Trap {
   claim if succeeds {
     every held in start { keeps_limit(held, from, result.stops, 0, mix) }
@@ -102,6 +108,9 @@ pub fn plan(start: [Tissue], from: Depth, mix: Mix) -> Plan fails Trap {
     every stop in result.stops { stop.seconds > 0 }
   }
 
+  claim if every held in start { suits(held.limit, mix) } { succeeds }
+  claim terminates
+
   var tissues = copy start, depth = from
   var stops = List<Stop>(), seconds_to_surface = from.ceil_div(climb.speed)
   while depth > 0 {
@@ -109,6 +118,7 @@ pub fn plan(start: [Tissue], from: Depth, mix: Mix) -> Plan fails Trap {
     invariant depth <= depth_after(from, stops)
     invariant depth == depth_after(from, stops) or depth % climb.speed == 0
     invariant every stop in stops { stop.seconds > 0 }
+    invariant every row, held in start { tissues[row].limit == held.limit }
 
     level = level_above(depth)
     if wait_until_safe(edit tissues, depth, level, mix) is some(stop) {
@@ -158,6 +168,10 @@ fn level_above(depth: Depth) -> Depth { (depth - 1) / stop_spacing * stop_spacin
 // can.
 fn wait_until_safe(edit tissues: List<Tissue>, depth: Depth, level: Depth, mix: Mix) -> Stop?
     fails Trap {
+  proved require level < depth <= level + stop_spacing
+
+  claim if every held in old tissues { suits(held.limit, mix) } { succeeds }
+  claim terminates
   claim tissues.size == old tissues.size
   claim if succeeds {
     every held in tissues { climb.keeps_limit(held, depth, level, mix) }
@@ -176,9 +190,20 @@ fn wait_until_safe(edit tissues: List<Tissue>, depth: Depth, level: Depth, mix: 
   loop {
     invariant seconds >= 0 and compartment < tissues.size and tissues.size == old tissues.size
     invariant every row, held in old tissues { tissues[row] == held.after_stay(inhaled, seconds) }
+    invariant not climb.keeps_limit(tissues[compartment], depth, level, mix)
+    decreases tissues.sum(held => (held.nitrogen - inhaled).abs())
 
     // Waiting only helps a tissue that's giving off nitrogen.
-    if tissues[compartment].nitrogen <= inhaled { fail Trap { depth_mm: depth, compartment } }
+    if tissues[compartment].nitrogen <= inhaled {
+      prove not suits(tissues[compartment].limit, mix) by {
+        if suits(tissues[compartment].limit, mix) {
+          climb.is_safe_when_lean(tissues[compartment], depth, level, mix)
+        }
+      }
+
+      fail Trap { depth_mm: depth, compartment }
+    }
+
     tissue.pass_second(edit tissues, inhaled)
     seconds += 1
 

@@ -42,6 +42,8 @@ pub fn Tissue.after_second(self, inhaled: Nitrogen) -> Tissue {
 }
 
 pub spec fn Tissue.after_stay(self, inhaled: Nitrogen, seconds: Int) -> Tissue {
+  claim result.limit == @limit
+
   if seconds <= 0 { self } else { @after_stay(inhaled, seconds - 1).after_second(inhaled) }
 }
 
