@@ -4,6 +4,7 @@
 import ./ascent { Diver }
 import ./model/planner
 import ./model/pressure { Depth, Move, MoveSeconds }
+import ./model/tissue
 
 // A student who follows the stops reaches the surface, and no second on the way ends over a limit.
 // Every such second would have changed the record (Diver.pass_second).
@@ -78,4 +79,50 @@ pub fn long_stay_is_exact(start: Diver, seconds: Int) -> Bool {
   }
 
   fast.tissues == slow.tissues
+}
+
+// A surface break gives each compartment that many seconds of air, and does nothing else. Whatever
+// is in the tank, it can't take a compartment below what air would leave.
+pub fn surface_break_only_breathes_air(start: Diver, seconds: Int) -> Diver {
+  require start.depth == 0, seconds >= 0
+
+  spec air = 790 * pressure.picobars_per_millibar
+
+  claim succeeds and result.tissues.size == start.tissues.size
+  claim succeeds and every row, held in start.tissues {
+    result.tissues[row] == held.after_stay(air, seconds)
+      and result.tissues[row].nitrogen >= min(held.nitrogen, air)
+  }
+
+  var diver = copy start
+  diver.stay(seconds)
+  diver
+}
+
+// Whether two students have the same table, depth and mix, and the first has at least as much
+// nitrogen in every compartment.
+pub spec fn carries_more(repeat: Diver, fresh: Diver) -> Bool {
+  repeat.depth == fresh.depth
+    and repeat.mix == fresh.mix
+    and repeat.tissues.size == fresh.tissues.size
+    and every row, held in repeat.tissues { held.holds_at_least(fresh.tissues[row]) }
+}
+
+// Leftover nitrogen never counts in a student's favor. Through each second of the same dive, the
+// one who began with more still has at least as much, and a ceiling that's at least as deep.
+pub fn leftover_nitrogen_never_helps(edit repeat: Diver, edit fresh: Diver, to: Depth) {
+  proved require carries_more(repeat, fresh)
+
+  claim succeeds and carries_more(repeat, fresh)
+  claim repeat.ceiling().depth_mm >= fresh.ceiling().depth_mm
+
+  spec inhaled = pressure.inhaled(fresh.depth, to, fresh.mix)
+  prove every row, held in repeat.tissues {
+    held.after_second(inhaled).holds_at_least(fresh.tissues[row].after_second(inhaled))
+  } by {
+    tissue.second_keeps_order(held, fresh.tissues[row], inhaled)
+  }
+
+  repeat.move_to(to, 1)
+  fresh.move_to(to, 1)
 }

@@ -43,6 +43,7 @@ pub fn Tissue.after_second(self, inhaled: Nitrogen) -> Tissue {
 
 pub spec fn Tissue.after_stay(self, inhaled: Nitrogen, seconds: Int) -> Tissue {
   claim result.limit == @limit
+  claim result.nitrogen >= min(@nitrogen, inhaled)
 
   if seconds <= 0 { self } else { @after_stay(inhaled, seconds - 1).after_second(inhaled) }
 }
@@ -60,6 +61,18 @@ pub spec fn Tissue.after_move(self, move: Move, mix: Mix, elapsed: Int) -> Tissu
   @after_move(move, mix, elapsed - 1).after_second(inhaled)
 }
 
+// Whether this is the same compartment as `other`, with at least as much nitrogen.
+pub spec fn Tissue.holds_at_least(self, other: Tissue) -> Bool {
+  @rate == other.rate and @limit == other.limit and @nitrogen >= other.nitrogen
+}
+
+pub proof fn second_keeps_order(more: Tissue, less: Tissue, inhaled: Nitrogen) {
+  require more.holds_at_least(less)
+  claim more.after_second(inhaled).holds_at_least(less.after_second(inhaled))
+
+  mul_monotonic(more.rate, whole, more.nitrogen - less.nitrogen)
+}
+
 pub fn pass_second(edit tissues: List<Tissue>, inhaled: Nitrogen) {
   claim tissues.size == old tissues.size
   claim every row, held in old tissues { tissues[row] == held.after_second(inhaled) }
@@ -71,6 +84,7 @@ pub fn pass_second(edit tissues: List<Tissue>, inhaled: Nitrogen) {
 // it breathes and doesn't stall just short of that.
 fn exchanged(gap: Nitrogen, rate: Rate) -> Nitrogen {
   claim min(gap, 1) <= result <= gap
+  claim (result - 1) * whole < gap * rate <= result * whole
 
   Int((i128(gap) * rate + (whole - 1)) >> 48)
 }
