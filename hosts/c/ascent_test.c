@@ -74,8 +74,101 @@ static void test_bad_input_does_not_abort(void) {
   ascent_drop_Diver(&diver);
 }
 
+static ascent_Plan plan_for(const ascent_Diver *diver) {
+  ascent_PlanOrNoPlan answer = ascent_Diver_plan(diver);
+  CHECK(answer.kind == ascent_PlanOrNoPlan_ok);
+  return answer.ok;
+}
+
+// Follows a new plan to the surface, and returns how many stops it had.
+static size_t follow_plan(ascent_Diver *diver) {
+  ascent_Plan plan = plan_for(diver);
+  size_t count = plan.stops.size;
+  for (size_t i = 0; i < count; i++) {
+    MUST(ascent_Diver_ascend_to(diver, plan.stops.data[i].depth_mm));
+    MUST(ascent_Diver_stay(diver, plan.stops.data[i].seconds));
+  }
+  MUST(ascent_Diver_ascend_to(diver, 0));
+  ascent_drop_Plan(&plan);
+  return count;
+}
+
+// A simulator that plans again at every second, and does what the first stop says.
+static void test_live_countdown(void) {
+  ascent_Diver diver = new_diver(classroom, ROWS);
+  MUST(ascent_Diver_move_to(&diver, 40000, 2 * MINUTE));
+  MUST(ascent_Diver_stay(&diver, 25 * MINUTE));
+
+  // These stops were worked out separately, with the textbook equation in floating point.
+  ascent_Plan first = plan_for(&diver);
+  const ascent_Stop *stops = first.stops.data;
+  CHECK(first.stops.size == 2 && first.seconds_to_surface == 973);
+  CHECK(stops[0].depth_mm == 6000 && stops[0].seconds == 156 && stops[0].compartment == 1);
+  CHECK(stops[1].depth_mm == 3000 && stops[1].seconds == 550 && stops[1].compartment == 1);
+
+  for (int64_t left = first.seconds_to_surface; left > 0; left--) {
+    ascent_Plan plan = plan_for(&diver);
+    int64_t depth = ascent_Diver_depth_mm(&diver);
+    CHECK(plan.seconds_to_surface == left && ascent_Diver_ceiling(&diver).depth_mm <= depth);
+
+    bool is_at_stop = plan.stops.size > 0 && plan.stops.data[0].depth_mm == depth;
+    MUST(ascent_Diver_move_to(&diver, is_at_stop ? depth : ascent_Diver_next_ascent_depth_mm(&diver), 1));
+    ascent_drop_Plan(&plan);
+  }
+
+  CHECK(ascent_Diver_depth_mm(&diver) == 0 && !ascent_Diver_breach(&diver).is_some);
+  ascent_drop_Plan(&first);
+  ascent_drop_Diver(&diver);
+}
+
+static void test_missed_stop(void) {
+  ascent_Diver diver = new_diver(classroom, ROWS);
+  MUST(ascent_Diver_move_to(&diver, 40000, 2 * MINUTE));
+  MUST(ascent_Diver_stay(&diver, 25 * MINUTE));
+  MUST(ascent_Diver_ascend_to(&diver, 0));
+
+  ascent_PlanOrNoPlan answer = ascent_Diver_plan(&diver);
+  CHECK(answer.kind == ascent_PlanOrNoPlan_failed && answer.failed.kind == ascent_NoPlan_above_ceiling);
+  ascent_Ceiling ceiling = answer.failed.above_ceiling;
+  CHECK(ceiling.depth_mm > 0 && ceiling.compartment.is_some && ceiling.compartment.value == 1);
+
+  MUST(ascent_Diver_move_to(&diver, ceiling.depth_mm, 30));
+  ascent_BreachOrNone breach = ascent_Diver_breach(&diver);
+  CHECK(breach.is_some && breach.value.depth_mm == 0 && breach.value.ceiling.depth_mm == ceiling.depth_mm);
+
+  CHECK(follow_plan(&diver) > 0);
+  CHECK(ascent_Diver_breach(&diver).value.seconds == breach.value.seconds);
+  ascent_drop_Diver(&diver);
+}
+
+// The deepest and longest dive, on pure nitrogen, with half-times up to the longest.
+static void test_largest_dive(void) {
+  ascent_Compartment table[16];
+  for (int row = 0; row < 16; row++) {
+    table[row] = (ascent_Compartment){
+      .half_time_seconds = ascent_max_half_time_seconds >> (15 - row),
+      .surface_limit_mbar = 3000 - 100 * row,
+      .limit_mbar_per_metre = 175 - 5 * row,
+    };
+  }
+
+  ascent_Diver diver = new_diver(table, 16);
+  MUST(ascent_Diver_set_mix(&diver, 1000));
+  MUST(ascent_Diver_move_to(&diver, ascent_max_depth_mm, ascent_max_move_seconds));
+  MUST(ascent_Diver_stay(&diver, INT64_MAX));
+  CHECK(nitrogen(&diver, 15) == 31000000 && ascent_Diver_ceiling(&diver).depth_mm == 295000);
+
+  CHECK(follow_plan(&diver) == 99);
+  MUST(ascent_Diver_stay(&diver, INT64_MAX));
+  CHECK(!ascent_Diver_breach(&diver).is_some && nitrogen(&diver, 15) == 790000);
+  ascent_drop_Diver(&diver);
+}
+
 int main(void) {
   test_fast_forward();
   test_bad_input_does_not_abort();
+  test_live_countdown();
+  test_missed_stop();
+  test_largest_dive();
   puts("The C tests passed.");
 }
