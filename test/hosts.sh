@@ -12,3 +12,7 @@ compile() {
 
 compile ascent_test
 dist/ascent_test
+
+compile wreck
+dist/wreck > dist/wreck.txt
+diff hosts/c/wreck.expected dist/wreck.txt
