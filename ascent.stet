@@ -155,6 +155,7 @@ export fn Diver.stay(edit self, seconds: Int) fails BadInput {
 
   inhaled = pressure.inhaled(@depth, @depth, @mix)
   for elapsed in 0..seconds {
+    // Each pass is one more second of the stay.
     invariant @has_stayed(start, elapsed)
     invariant if start.is_within_limits() { @is_within_limits() and @breach == start.breach }
 
@@ -188,7 +189,6 @@ export fn Diver.ascend_to(edit self, depth_mm: Int) fails BadInput {
   if to > @depth { fail :depth }
 
   while @depth > to {
-    invariant @depth >= to and @is_climbing(start, to)
     invariant if start.is_within_limits() and start.can_climb(to) {
       @is_within_limits() and @can_climb(to) and @breach == start.breach
     }

@@ -16,7 +16,6 @@ pub fn following_the_stops_is_safe(start: Diver) -> Bool {
   for at, stop in plan.stops {
     invariant diver.is_within_limits() and diver.breach() == start.breach()
     invariant diver.depth == planner.depth_after(start.depth, plan.stops[..at])
-    invariant diver.mix == start.mix and diver.tissues.size == start.tissues.size
     invariant every row, held in start.tissues {
       diver.tissues[row] == planner.after_stops(held, start.depth, plan.stops[..at], start.mix)
     }

@@ -78,22 +78,6 @@ pub proof fn keeps_limit_up_to(
   }
 }
 
-// Whether a rehearsal has safely reached `depth` by these stops, with `tissues` as the outcome.
-spec fn has_reached(
-  tissues: [Tissue],
-  start: [Tissue],
-  from: Depth,
-  stops: [Stop],
-  depth: Depth,
-  mix: Mix,
-) -> Bool {
-  tissues.size == start.size and every row, held in start {
-    keeps_limit(held, from, stops, depth, mix)
-      and tissues[row]
-        == climb.after(after_stops(held, from, stops, mix), depth_after(from, stops), depth, mix)
-  }
-}
-
 // Whether a limit allows, at the surface, what this mix gives at the last stop.
 pub spec fn suits(limit: Limit, mix: Mix) -> Bool {
   pressure.inhaled(stop_spacing, stop_spacing, mix) <= limit.at(0)
@@ -114,10 +98,13 @@ pub fn plan(start: [Tissue], from: Depth, mix: Mix) -> Plan fails Trap {
   var tissues = copy start, depth = from
   var stops = List<Stop>(), seconds_to_surface = from.ceil_div(climb.speed)
   while depth > 0 {
-    invariant has_reached(tissues, start, from, stops, depth, mix)
-    invariant depth <= depth_after(from, stops)
-    invariant depth == depth_after(from, stops) or depth % climb.speed == 0
-    invariant every stop in stops { stop.seconds > 0 }
+    // The stops so far, and then a climb to here, are safe and lead to the rehearsed tissues.
+    invariant tissues.size == start.size and every row, held in start {
+      keeps_limit(held, from, stops, depth, mix)
+        and tissues[row]
+          == climb.after(after_stops(held, from, stops, mix), depth_after(from, stops), depth, mix)
+    }
+
     invariant every row, held in start { tissues[row].limit == held.limit }
 
     level = level_above(depth)
@@ -127,9 +114,6 @@ pub fn plan(start: [Tissue], from: Depth, mix: Mix) -> Plan fails Trap {
         else panic("every one of these seconds was rehearsed, so there can't be 2^63 of them")
     }
 
-    prove has_reached(tissues, start, from, stops, depth, mix)
-    spec ready = tissues
-    prove every held in ready { climb.keeps_limit(held, depth, level, mix) }
     rehearse_climb(edit tissues, depth, level, mix)
     prove every row, held in start {
       keeps_limit(held, from, stops, level, mix)
@@ -151,7 +135,6 @@ fn rehearse_climb(edit tissues: List<Tissue>, from: Depth, to: Depth, mix: Mix) 
 
   var depth = from
   while depth > to {
-    invariant tissues.size == old tissues.size
     invariant every row, held in old tissues {
       climb.after(tissues[row], depth, to, mix) == climb.after(held, from, to, mix)
     }
@@ -188,7 +171,6 @@ fn wait_until_safe(edit tissues: List<Tissue>, depth: Depth, level: Depth, mix: 
   var compartment = try first_unsafe(tissues, depth, level, mix)
   var seconds = 0
   loop {
-    invariant seconds >= 0 and compartment < tissues.size and tissues.size == old tissues.size
     invariant every row, held in old tissues { tissues[row] == held.after_stay(inhaled, seconds) }
     invariant not climb.keeps_limit(tissues[compartment], depth, level, mix)
     decreases tissues.sum(held => (held.nitrogen - inhaled).abs())

@@ -69,8 +69,6 @@ pub spec fn Tissue.holds_at_least(self, other: Tissue) -> Bool {
 pub proof fn second_keeps_order(more: Tissue, less: Tissue, inhaled: Nitrogen) {
   require more.holds_at_least(less)
   claim more.after_second(inhaled).holds_at_least(less.after_second(inhaled))
-
-  mul_monotonic(more.rate, whole, more.nitrogen - less.nitrogen)
 }
 
 pub fn pass_second(edit tissues: List<Tissue>, inhaled: Nitrogen) {
