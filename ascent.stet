@@ -39,6 +39,21 @@ pub data Compartment {
   limit_mbar_per_metre: Int,
 }
 
+// Whether every number in a row is in its range.
+pub spec fn Compartment.is_valid(self) -> Bool {
+  1 <= @half_time_seconds <= 86_400
+    and 1000 <= @surface_limit_mbar <= 100_000
+    and 100 <= @limit_mbar_per_metre <= 10_000
+}
+
+// Whether a tissue has this row's half-time and limit, and the nitrogen of air at the surface.
+pub spec fn Compartment.describes(self, held: Tissue) -> Bool {
+  held.has_half_time(@half_time_seconds)
+    and held.limit.at_surface == @surface_limit_mbar
+    and held.limit.slope == @limit_mbar_per_metre
+    and held.nitrogen == 790_000_000_000
+}
+
 // Why an instructor's table was refused. A number is the index of the first bad row.
 pub type BadTable = empty | half_time(Size) | surface_limit(Size) | limit_per_metre(Size)
 
@@ -85,13 +100,29 @@ pub type Diver {
   breach: Breach? = none,
 }
   claim not @tissues.is_empty()
+  // No call changes a half-time or a limit.
+  claim every method { @has_same_table(old self) }
 
 // A student who is at the surface, hasn't dived lately, and has air in the tank.
 export fn Diver.new(compartments: [Compartment]) -> Diver fails BadTable {
+  claim succeeds == (not compartments.is_empty() and every row in compartments { row.is_valid() })
+  claim if succeeds {
+    result.depth == 0 and result.mix == 790 and result.breach is none
+  }
+
+  claim if succeeds {
+    result.tissues.size == compartments.size
+      and every index, row in compartments { row.describes(result.tissues[index]) }
+  }
+
   if compartments.is_empty() { fail :empty }
 
   var tissues = List<Tissue>()
   for index, row in compartments {
+    invariant tissues.size == index and every done in 0..index {
+      compartments[done].is_valid() and compartments[done].describes(tissues[done])
+    }
+
     half_time = HalfTime.of(row.half_time_seconds) else fail :half_time(index)
     at_surface = SurfaceLimit.of(row.surface_limit_mbar) else fail :surface_limit(index)
     slope = Slope.of(row.limit_mbar_per_metre) else fail :limit_per_metre(index)
@@ -223,6 +254,11 @@ fn extended(breach: Breach?, depth_mm: Depth, ceiling: Ceiling) -> Breach {
   if is_worst { Breach { ..record, depth_mm, ceiling } } else { record }
 }
 
+pub spec fn Diver.has_same_table(self, start: Diver) -> Bool {
+  @tissues.size == start.tissues.size
+    and every row, held in start.tissues { @tissues[row].is_same_compartment(held) }
+}
+
 pub spec fn Diver.has_stayed(self, start: Diver, seconds: Int) -> Bool {
   inhaled = pressure.inhaled(start.depth, start.depth, start.mix)
   @depth == start.depth
@@ -283,6 +319,18 @@ export fn Diver.breach(self) -> Breach? { @breach }
 
 // What the compartment in that row of the table holds, or none if there's no such row.
 export fn Diver.loading(self, compartment: Int) -> Loading? {
+  claim (result is not none) == (0 <= compartment < @tissues.size)
+  claim if result is some(shown) {
+    spec actual = @tissues[compartment]
+    0 <= shown.nitrogen_microbar * 1_000_000 - actual.nitrogen < 1_000_000
+      and shown.limit_microbar == actual.limit.at_surface * 1000 + actual.limit.slope * @depth
+  }
+
+  // The rounding never hides a broken limit, or shows one that isn't broken.
+  claim if result is some(shown) {
+    (shown.nitrogen_microbar <= shown.limit_microbar) == @tissues[compartment].tolerates(@depth)
+  }
+
   held = try @tissues.get(compartment)
   Loading {
     nitrogen_microbar: held.nitrogen.ceil_div(pressure.picobars_per_microbar),

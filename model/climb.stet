@@ -18,7 +18,7 @@ pub fn one_second_up(from: Depth, to: Depth) -> Depth {
 // A tissue at the top of a climb.
 pub spec fn after(held: Tissue, from: Depth, to: Depth, mix: Mix) -> Tissue {
   decreases from
-  claim result.limit == held.limit
+  claim result.is_same_compartment(held)
 
   if from <= to { return held }
   next = one_second_up(from, to)

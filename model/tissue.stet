@@ -24,6 +24,14 @@ fn rate_for(half_time: HalfTime) -> Rate {
   (share * F64(whole)).round().to_int(1, whole) else panic("every half-time has a rate")
 }
 
+pub spec fn Tissue.has_half_time(self, seconds: Int) -> Bool {
+  1 <= seconds <= max_half_time and rate_for(seconds) returns _ and @rate == rate_for(seconds)
+}
+
+pub spec fn Tissue.is_same_compartment(self, other: Tissue) -> Bool {
+  @rate == other.rate and @limit == other.limit
+}
+
 pub fn Tissue.tolerates(self, depth: Depth) -> Bool { @nitrogen <= @limit.at(depth) }
 
 pub fn Tissue.ceiling(self) -> Depth { @limit.ceiling(@nitrogen) }
@@ -42,7 +50,7 @@ pub fn Tissue.after_second(self, inhaled: Nitrogen) -> Tissue {
 }
 
 pub spec fn Tissue.after_stay(self, inhaled: Nitrogen, seconds: Int) -> Tissue {
-  claim result.limit == @limit
+  claim result.is_same_compartment(self)
   claim result.nitrogen >= min(@nitrogen, inhaled)
 
   if seconds <= 0 { self } else { @after_stay(inhaled, seconds - 1).after_second(inhaled) }
@@ -56,6 +64,8 @@ pub proof fn stays_settled(start: Tissue, inhaled: Nitrogen, settled_at: Int, se
 
 // The tissue after the first `elapsed` seconds of a steady move.
 pub spec fn Tissue.after_move(self, move: Move, mix: Mix, elapsed: Int) -> Tissue {
+  claim result.is_same_compartment(self)
+
   if not 1 <= elapsed <= move.seconds { return self }
   inhaled = pressure.inhaled(move.depth_at(elapsed - 1), move.depth_at(elapsed), mix)
   @after_move(move, mix, elapsed - 1).after_second(inhaled)
@@ -63,7 +73,7 @@ pub spec fn Tissue.after_move(self, move: Move, mix: Mix, elapsed: Int) -> Tissu
 
 // Whether this is the same compartment as `other`, with at least as much nitrogen.
 pub spec fn Tissue.holds_at_least(self, other: Tissue) -> Bool {
-  @rate == other.rate and @limit == other.limit and @nitrogen >= other.nitrogen
+  @is_same_compartment(other) and @nitrogen >= other.nitrogen
 }
 
 pub proof fn second_keeps_order(more: Tissue, less: Tissue, inhaled: Nitrogen) {
