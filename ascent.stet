@@ -284,7 +284,14 @@ pub spec fn Diver.can_climb(self, to: Depth) -> Bool {
   every held in @tissues { climb.keeps_limit(held, @depth, to, @mix) }
 }
 
-pub fn Diver.is_within_limits(self) -> Bool { @tissues.all(held => held.tolerates(@depth)) }
+pub fn Diver.is_within_limits(self) -> Bool {
+  // The safety claims all rest on this, so here it's spelled out in the instructor's own numbers.
+  claim result == every held in @tissues {
+    held.nitrogen <= (held.limit.at_surface * 1000 + held.limit.slope * @depth) * 1_000_000
+  }
+
+  @tissues.all(held => held.tolerates(@depth))
+}
 
 export fn Diver.depth_mm(self) -> Int { @depth }
 
@@ -348,6 +355,11 @@ export fn Diver.ceiling(self) -> Ceiling {
   claim (result.compartment is none) == (result.depth_mm == 0)
   claim if result.compartment is some(row) {
     row < @tissues.size and @tissues[row].ceiling() == result.depth_mm
+  }
+
+  // Of several that tie, it names the first.
+  claim if result.compartment is some(row) {
+    every earlier in 0..row { @tissues[earlier].ceiling() < result.depth_mm }
   }
 
   var ceiling = Ceiling { depth_mm: 0, compartment: none }

@@ -32,6 +32,10 @@ pub fn ambient(depth: Depth) -> Int {
 // The mean pressure of the nitrogen that's breathed during a second that's spent going from one
 // depth to another.
 pub fn inhaled(from: Depth, to: Depth, mix: Mix) -> Nitrogen {
+  // In microbars, the water presses with 1_000_000 and 100 more for each millimetre.
+  claim result
+    == if from + to == 0 { 790_000_000_000 } else { (1_000_000 + 50 * (from + to)) * mix * 1000 }
+
   // Nobody spends a surface break on the tank. Counting a rich mix there would wash out nitrogen
   // that the student still has.
   breathed = if from == 0 and to == 0 { air } else { mix }
@@ -47,6 +51,10 @@ pub data Move { from: Depth, to: Depth, seconds: MoveSeconds }
 // Where a move has got to, rounded toward where it began.
 pub fn Move.depth_at(self, elapsed: Int) -> Depth {
   require 0 <= elapsed <= @seconds
+
+  // It's on the way, and less than a millimetre behind a perfectly steady move.
+  claim min(@from, @to) <= result <= max(@from, @to)
+  claim 0 <= (@to - @from).abs() * elapsed - (result - @from).abs() * @seconds < @seconds
 
   @from + (@to - @from) * elapsed / @seconds
 }

@@ -34,7 +34,11 @@ pub spec fn Tissue.is_same_compartment(self, other: Tissue) -> Bool {
 
 pub fn Tissue.tolerates(self, depth: Depth) -> Bool { @nitrogen <= @limit.at(depth) }
 
-pub fn Tissue.ceiling(self) -> Depth { @limit.ceiling(@nitrogen) }
+pub fn Tissue.ceiling(self) -> Depth {
+  claim every depth: Depth { (depth >= result) == @tolerates(depth) }
+
+  @limit.ceiling(@nitrogen)
+}
 
 pub fn Tissue.after_second(self, inhaled: Nitrogen) -> Tissue {
   // Nitrogen moves toward what's inhaled, and never past it.
