@@ -10,7 +10,9 @@ import ./model/climb
 import ./model/limit { Limit, Slope, SurfaceLimit }
 import ./model/planner { Plan, Trap }
 import ./model/pressure { Depth, Mix, Move, MoveSeconds }
+import ./model/snapshot { Snapshot }
 import ./model/tissue { HalfTime, Tissue }
+import ./model/watcher { Sighting, Watcher }
 
 export const max_depth_mm = pressure.max_depth
 export const max_half_time_seconds = tissue.max_half_time
@@ -102,6 +104,8 @@ pub type Diver {
   claim not @tissues.is_empty()
   // No call changes a half-time or a limit.
   claim every method { @has_same_table(old self) }
+  // No call erases the record, or makes it look better.
+  claim every method { @has_kept_record(old self) }
 
 // A student who is at the surface, hasn't dived lately, and has air in the tank.
 export fn Diver.new(compartments: [Compartment]) -> Diver fails BadTable {
@@ -161,12 +165,23 @@ export fn Diver.move_to(edit self, depth_mm: Int, seconds: Int) fails BadInput {
     @has_moved(start, Move { from: start.depth, to: depth_mm, seconds }, seconds)
   }
 
+  // Every second that ends over a limit is recorded, and no other.
+  claim if succeeds {
+    @watcher()
+      == if is_stay {
+        start.watcher().after_stay(seconds)
+      } else {
+        start.watcher().after_move(Move { from: start.depth, to: depth_mm, seconds }, seconds)
+      }
+  }
+
   to = Depth.of(depth_mm) else fail :depth
   if to == @depth { return @stay(seconds) }
 
   move = Move { from: @depth, to, seconds: MoveSeconds.of(seconds) else fail :seconds }
   for elapsed in 0..seconds {
     invariant @has_moved(start, move, elapsed) and @depth == move.depth_at(elapsed)
+    invariant @watcher() == start.watcher().after_move(move, elapsed) and @has_kept_record(start)
 
     @pass_second(move.depth_at(elapsed + 1))
   }
@@ -182,12 +197,16 @@ export fn Diver.stay(edit self, seconds: Int) fails BadInput {
   // Waiting never takes a student over a limit.
   claim if start.is_within_limits() { @is_within_limits() and @breach == start.breach }
 
+  // Every second that ends over a limit is recorded, and no other.
+  claim if succeeds { @watcher() == start.watcher().after_stay(seconds) }
+
   if seconds < 0 { fail :seconds }
 
   inhaled = pressure.inhaled(@depth, @depth, @mix)
   for elapsed in 0..seconds {
     // Each pass is one more second of the stay.
     invariant @has_stayed(start, elapsed)
+    invariant @watcher() == start.watcher().after_stay(elapsed) and @has_kept_record(start)
     invariant if start.is_within_limits() { @is_within_limits() and @breach == start.breach }
 
     // Once every tissue has settled, more time changes nothing.
@@ -198,6 +217,10 @@ export fn Diver.stay(edit self, seconds: Int) fails BadInput {
         tissue.stays_settled(held, inhaled, elapsed, seconds)
       }
 
+      // Settled tissues are within their limits, so the seconds that are skipped add no record.
+      prove @snapshot().after_second(@depth) == @snapshot()
+      prove @snapshot().is_within_limits()
+      proof watcher.stays_settled(start.watcher(), elapsed, seconds)
       return
     }
 
@@ -216,10 +239,17 @@ export fn Diver.ascend_to(edit self, depth_mm: Int) fails BadInput {
     @is_within_limits() and @breach == start.breach
   }
 
+  // Every second that ends over a limit is recorded, and no other.
+  claim if succeeds { @watcher() == start.watcher().after_climb(depth_mm) }
+  claim terminates
+
   to = Depth.of(depth_mm) else fail :depth
   if to > @depth { fail :depth }
 
   while @depth > to {
+    invariant @watcher().after_climb(to) == start.watcher().after_climb(to)
+    invariant @has_kept_record(start)
+    decreases @depth
     invariant if start.is_within_limits() and start.can_climb(to) {
       @is_within_limits() and @can_climb(to) and @breach == start.breach
     }
@@ -241,8 +271,11 @@ fn Diver.pass_second(edit self, to: Depth) {
     @breach?.seconds == ((old @breach)?.seconds else 0) + 1
   }
 
+  claim @watcher() == (old self).watcher().after_second(to)
+
   tissue.pass_second(edit @tissues, pressure.inhaled(@depth, to, @mix))
   @depth = to
+  prove @snapshot() == (old self).snapshot().after_second(to)
   if not @is_within_limits() { @breach = extended(@breach, to, @ceiling()) }
 }
 
@@ -252,6 +285,35 @@ fn extended(breach: Breach?, depth_mm: Depth, ceiling: Ceiling) -> Breach {
   record.seconds += 1
   is_worst = ceiling.depth_mm - depth_mm > record.ceiling.depth_mm - record.depth_mm
   if is_worst { Breach { ..record, depth_mm, ceiling } } else { record }
+}
+
+pub spec fn Diver.snapshot(self) -> Snapshot {
+  Snapshot { tissues: @tissues, depth: @depth, mix: @mix }
+}
+
+// The student and the record, in a watcher's terms.
+pub spec fn Diver.watcher(self) -> Watcher {
+  student = @snapshot()
+  breach = @breach else return Watcher { student, seconds_over: 0, worst: none }
+  Watcher {
+    student,
+    seconds_over: breach.seconds,
+    worst: breach.ceiling.seen_from(breach.depth_mm),
+  }
+}
+
+pub spec fn Ceiling.seen_from(self, depth: Depth) -> Sighting {
+  Sighting { depth, ceiling: @depth_mm, row: if @compartment is some(row) { row } else { none } }
+}
+
+// Whether the record is as it was at `start`, or has more seconds and a worst moment that's no
+// better.
+pub spec fn Diver.has_kept_record(self, start: Diver) -> Bool {
+  earlier = start.breach else return true
+  later = @breach else return false
+  later == earlier
+    or (later.seconds > earlier.seconds
+      and later.ceiling.depth_mm - later.depth_mm >= earlier.ceiling.depth_mm - earlier.depth_mm)
 }
 
 pub spec fn Diver.has_same_table(self, start: Diver) -> Bool {
@@ -362,8 +424,12 @@ export fn Diver.ceiling(self) -> Ceiling {
     every earlier in 0..row { @tissues[earlier].ceiling() < result.depth_mm }
   }
 
+  claim result.seen_from(@depth) == watcher.sighting(@tissues, @depth)
+
   var ceiling = Ceiling { depth_mm: 0, compartment: none }
   for row, held in @tissues {
+    invariant ceiling.seen_from(@depth) == watcher.sighting(@tissues[..row], @depth)
+
     depth_mm = held.ceiling()
     if depth_mm > ceiling.depth_mm { ceiling = Ceiling { depth_mm, compartment: row } }
   }
