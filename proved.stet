@@ -42,7 +42,8 @@ pub fn following_the_stops_is_safe(start: Diver) -> Bool {
   diver.depth == 0 and diver.is_within_limits() and diver.breach() == start.breach()
 }
 
-// One move gives exactly the loading of playing it second by second. It may be a stay.
+// One move gives exactly the loading and the record of playing it second by second. It may be a
+// stay.
 pub fn fast_forward_is_exact(start: Diver, to: Depth, seconds: MoveSeconds) -> Bool {
   claim succeeds and result
 
@@ -52,16 +53,17 @@ pub fn fast_forward_is_exact(start: Diver, to: Depth, seconds: MoveSeconds) -> B
   move = Move { from: start.depth, to, seconds }
   for elapsed in 0..seconds {
     invariant slow.depth == move.depth_at(elapsed)
-    invariant if to == start.depth {
-      slow.has_stayed(start, elapsed)
-    } else {
-      slow.has_moved(start, move, elapsed)
-    }
+    invariant slow.watcher()
+      == if to == start.depth {
+        start.watcher().after_stay(elapsed)
+      } else {
+        start.watcher().after_move(move, elapsed)
+      }
 
     slow.move_to(move.depth_at(elapsed + 1), 1)
   }
 
-  fast.tissues == slow.tissues and fast.depth == slow.depth
+  fast == slow
 }
 
 // So does a stay or a surface break of any length.
@@ -72,12 +74,60 @@ pub fn long_stay_is_exact(start: Diver, seconds: Int) -> Bool {
   var fast = copy start, slow = copy start
   fast.stay(seconds)
   for elapsed in 0..seconds {
-    invariant slow.has_stayed(start, elapsed)
+    invariant slow.depth == start.depth and slow.watcher() == start.watcher().after_stay(elapsed)
 
     slow.stay(1)
   }
 
-  fast.tissues == slow.tissues
+  fast == slow
+}
+
+// So does an ascent to any depth, when it's animated with Diver.next_ascent_depth_mm.
+pub fn ascent_is_exact(start: Diver, to: Depth) -> Bool {
+  require to <= start.depth
+  claim succeeds and result
+  claim terminates
+
+  var fast = copy start, slow = copy start
+  fast.ascend_to(to)
+  while slow.depth_mm() > to {
+    invariant slow.watcher().after_climb(to) == fast.watcher()
+    decreases slow.depth
+
+    slow.move_to(max(slow.next_ascent_depth_mm(), to), 1)
+  }
+
+  fast == slow
+}
+
+// Whether the simulator's graph shows some compartment over its limit.
+fn shows_too_much(diver: Diver) -> Bool {
+  claim result == not diver.is_within_limits()
+
+  for row in 0..diver.tissues.size {
+    if diver.loading(row) is some(shown) and shown.nitrogen_microbar > shown.limit_microbar {
+      return true
+    }
+  }
+
+  false
+}
+
+fn seconds_recorded(diver: Diver) -> Int { diver.breach()?.seconds else 0 }
+
+// A student is told of a second exactly when the graph shows it over a limit, and the record's
+// worst moment is then at least as bad. By the three laws above, that holds in a fast-forward too.
+pub fn a_second_over_a_limit_is_told(start: Diver, to: Depth) -> Bool {
+  claim succeeds and result
+
+  var diver = copy start
+  diver.move_to(to, 1)
+  if not shows_too_much(diver) { return diver.breach() == start.breach() }
+
+  told = diver.breach() else return false
+  told.seconds == seconds_recorded(start) + 1
+    and told.ceiling.depth_mm - told.depth_mm >= diver.ceiling().depth_mm - to
+    and diver.ceiling().depth_mm > to
 }
 
 // A surface break gives each compartment that many seconds of air, and does nothing else. Whatever
