@@ -367,7 +367,9 @@ export fn Diver.plan(self) -> Plan fails NoPlan {
   }
 
   claim if succeeds {
-    every stop in result.stops { stop.seconds > 0 }
+    every stop in result.stops {
+      stop.seconds > 0 and (stop.depth_mm % 3000 == 0 or stop.depth_mm == @depth)
+    }
   }
 
   // A student within the limits always gets a plan, unless a surface limit is below the nitrogen in

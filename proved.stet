@@ -7,14 +7,16 @@ import ./model/pressure { Depth, Move, MoveSeconds }
 import ./model/tissue
 
 // A student who follows the stops reaches the surface, and no second on the way ends over a limit.
-// Every such second would have changed the record (Diver.pass_second).
-pub fn following_the_stops_is_safe(start: Diver) -> Bool {
+// Every such second would have changed the record (a_second_over_a_limit_is_told). The simulator
+// may fast-forward each climb and stop, or animate them.
+pub fn following_the_stops_is_safe(start: Diver, is_animated: Bool) -> Bool {
   claim succeeds and result
 
   plan = start.plan() catch _ { return true }
   var diver = copy start
   for at, stop in plan.stops {
     invariant diver.is_within_limits() and diver.breach() == start.breach()
+    invariant diver.depth <= start.depth and diver.mix == start.mix and diver.has_same_table(start)
     invariant diver.depth == planner.depth_after(start.depth, plan.stops[..at])
     invariant every row, held in start.tissues {
       diver.tissues[row] == planner.after_stops(held, start.depth, plan.stops[..at], start.mix)
@@ -34,12 +36,53 @@ pub fn following_the_stops_is_safe(start: Diver) -> Bool {
       start.mix,
     )
     prove stop.depth_mm <= diver.depth and diver.can_climb(stop.depth_mm)
-    diver.ascend_to(stop.depth_mm)
-    diver.stay(stop.seconds)
+    if is_animated {
+      animate_ascent(edit diver, stop.depth_mm)
+      animate_stay(edit diver, stop.seconds)
+    } else {
+      diver.ascend_to(stop.depth_mm)
+      diver.stay(stop.seconds)
+    }
   }
 
-  diver.ascend_to(0)
+  if is_animated { animate_ascent(edit diver, 0) } else { diver.ascend_to(0) }
   diver.depth == 0 and diver.is_within_limits() and diver.breach() == start.breach()
+}
+
+// Animates a safe climb to a stop or to the surface. It lands on that depth, and never passes it.
+fn animate_ascent(edit diver: Diver, to: Depth) {
+  spec start = old diver
+
+  proved require to == diver.depth or (to < diver.depth and to % 3000 == 0)
+  proved require diver.is_within_limits() and diver.can_climb(to)
+
+  claim succeeds and diver.depth == to and diver.is_climbing(start, to)
+  claim diver.is_within_limits() and diver.breach() == start.breach()
+  claim terminates
+
+  while diver.depth_mm() > to {
+    invariant diver.depth >= to and diver.is_climbing(start, to) and diver.can_climb(to)
+    invariant diver.is_within_limits() and diver.breach() == start.breach()
+    decreases diver.depth
+
+    diver.move_to(diver.next_ascent_depth_mm(), 1)
+  }
+}
+
+fn animate_stay(edit diver: Diver, seconds: Int) {
+  spec start = old diver
+
+  proved require seconds >= 0 and diver.is_within_limits()
+
+  claim succeeds and diver.has_stayed(start, seconds)
+  claim diver.is_within_limits() and diver.breach() == start.breach()
+
+  for elapsed in 0..seconds {
+    invariant diver.has_stayed(start, elapsed)
+    invariant diver.is_within_limits() and diver.breach() == start.breach()
+
+    diver.move_to(diver.depth_mm(), 1)
+  }
 }
 
 // One move gives exactly the loading and the record of playing it second by second. It may be a

@@ -89,7 +89,9 @@ pub fn plan(start: [Tissue], from: Depth, mix: Mix) -> Plan fails Trap {
   }
 
   claim if succeeds {
-    every stop in result.stops { stop.seconds > 0 }
+    every stop in result.stops {
+      stop.seconds > 0 and (stop.depth_mm % stop_spacing == 0 or stop.depth_mm == from)
+    }
   }
 
   claim if every held in start { suits(held.limit, mix) } { succeeds }
@@ -106,6 +108,12 @@ pub fn plan(start: [Tissue], from: Depth, mix: Mix) -> Plan fails Trap {
     }
 
     invariant every row, held in start { tissues[row].limit == held.limit }
+
+    // Only the first stop can be between two levels.
+    invariant depth % stop_spacing == 0 or depth == from
+    invariant every stop in stops {
+      stop.seconds > 0 and (stop.depth_mm % stop_spacing == 0 or stop.depth_mm == from)
+    }
 
     level = level_above(depth)
     if wait_until_safe(edit tissues, depth, level, mix) is some(stop) {
