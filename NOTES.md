@@ -21,4 +21,6 @@
 ## Other rules
 - Limits are judged at the end of each second, and being exactly at one is allowed.
 - When compartments tie, the first in the table is the one that's named.
+- `trapped` names the row that the student would be left waiting for. That's the first row that
+  isn't ready on arrival, or if that one clears, the first that isn't ready then, and so on.
 - A plan keeps the present mix to the surface. It doesn't look ahead to a change of mix.

@@ -334,3 +334,28 @@ test "a slow compartment that fills during another's stop is noticed" {
   expect slow.plan().stops.is_empty()
   expect both.plan() fails :trapped(Trap { depth_mm: 3000, compartment: 1 })
 }
+
+test "a trap can be at a deep stop, and name any row" {
+  // Pure nitrogen at 9 metres has 1900 mbar. This row allows 1820 at 6 metres, and it's too slow
+  // to give off the difference on the way. At 12 metres the 2200 mbar clears the 2210 allowed at 9.
+  row = each(0..3)
+  var rows = List.filled(3, row_of(5 * minute, 3000, 180))
+  rows[row] = row_of(hour, 1040, 130)
+
+  var diver = Diver.new(rows)
+  diver.set_mix(1000)
+  diver.visit(20_000, 100 * hour)
+  expect diver.plan() fails :trapped(trap) and trap == Trap { depth_mm: 9000, compartment: row }
+}
+
+test "a trap names the row that never clears, and not an earlier one that fills during the wait" {
+  // At 3 metres the first row is ready at once, and only fills while the student waits in vain.
+  var diver = Diver.new([row_of(24 * hour, 1000, 100), row_of(minute, 1000, 100)])
+  diver.set_mix(1000)
+  diver.visit(3000, 10 * minute)
+  expect diver.plan() fails :trapped(Trap { depth_mm: 3000, compartment: 1 })
+
+  // Once neither can clear, they tie.
+  diver.stay(100 * hour)
+  expect diver.plan() fails :trapped(Trap { depth_mm: 3000, compartment: 0 })
+}

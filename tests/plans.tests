@@ -1,7 +1,7 @@
 // Tries plans for generated tables and dives, using only what the simulator can call.
 
-import ../ascent { Compartment, Diver }
-import ../model/planner { Plan, Stop }
+import ../ascent { Compartment, Diver, NoPlan }
+import ../model/planner { Plan, Stop, Trap }
 
 // Short half-times keep the stops short. The limits go down to the least that's allowed.
 type HalfTime = Int where 1 <= it <= 600
@@ -16,14 +16,17 @@ type Oxygen = Int where 0 <= it <= 1000
 data Visit { depth: Depth, travel: Seconds, stay: Seconds, oxygen: Oxygen }
 type Visits = List<Visit> where it.size <= 3
 
-// Every dive begins with enough time at depth to need stops, as a rule.
-fn dive(rows: Rows, visits: Visits) -> Diver {
-  var diver = Diver.new(rows.map(row => Compartment {
+fn new_diver(rows: Rows) -> Diver {
+  Diver.new(rows.map(row => Compartment {
     half_time_seconds: row.half_time,
     surface_limit_mbar: row.at_surface,
     limit_mbar_per_metre: row.slope,
   }))
+}
 
+// Every dive begins with enough time at depth to need stops, as a rule.
+fn dive(rows: Rows, visits: Visits) -> Diver {
+  var diver = new_diver(rows)
   diver.move_to(35_000, 60)
   diver.stay(600)
   for visit in visits {
@@ -47,31 +50,45 @@ fn first_over(diver: Diver, rows: Rows) -> Size? {
   none
 }
 
-// The first row that would be over its limit at any second of a climb.
-fn first_hurt_by_climb(start: Diver, rows: Rows, to: Int) -> Size? {
+// The rows that would be over their limits at any second of a climb, in order.
+fn hurt_by_climb(start: Diver, rows: Rows, to: Int) -> List<Size> {
   var diver = copy start, hurt = List<Size>()
   while diver.depth_mm() > to {
     diver.move_to(diver.next_ascent_depth_mm(), 1)
-    if first_over(diver, rows) is some(row) { hurt.push(row) }
+    for row in 0..rows.size {
+      if is_over(diver, row) { hurt.push_unique(row) }
+    }
   }
 
-  hurt.min()
+  hurt.sorted()
 }
+
+type Answer = plan(Plan) | no_plan(NoPlan)
 
 // The slow, obvious planner. At each level it tries the climb, and waits a second if that hurts. It
 // gives up when a climb still hurts after the tissues have stopped changing.
-fn plain_plan(start: Diver, rows: Rows) -> Plan? {
-  if first_over(start, rows) is not none { return none }
+fn plain_answer(start: Diver, rows: Rows) -> Answer {
+  if first_over(start, rows) is not none { return :no_plan(:above_ceiling(start.ceiling())) }
 
   var diver = copy start, plan = Plan { stops: [], seconds_to_surface: 0 }
   while diver.depth_mm() > 0 {
     depth_mm = diver.depth_mm()
     level = if depth_mm % 3000 == 0 { depth_mm - 3000 } else { depth_mm - depth_mm % 3000 }
-    var stop: Stop? = none, seconds = 0
-    while first_hurt_by_climb(diver, rows, level) is some(compartment) {
+    var stop: Stop? = none, seconds = 0, awaited: Size? = none
+    loop {
+      hurt = hurt_by_climb(diver, rows, level)
+      compartment = hurt.first() else break
+
+      // A trap names the row that's being waited for, which only changes once that row is ready.
+      blamed = if awaited is some(row) and hurt.has(row) { row } else { compartment }
+      awaited = blamed
+
       before = copy diver
       diver.stay(1)
-      if diver == before { return none }
+      if diver == before {
+        return :no_plan(:trapped(Trap { depth_mm, compartment: blamed }))
+      }
+
       seconds += 1
       stop = Stop { depth_mm, seconds, compartment }
     }
@@ -81,16 +98,55 @@ fn plain_plan(start: Diver, rows: Rows) -> Plan? {
     plan.seconds_to_surface += seconds + (depth_mm - level).ceil_div(150)
   }
 
-  plan
+  :plan(plan)
+}
+
+fn answer(diver: Diver) -> Answer {
+  Answer.plan(diver.plan()) catch reason { :no_plan(reason) }
 }
 
 fn plan_or_none(diver: Diver) -> Plan? {
   some(diver.plan()) catch _ { none }
 }
 
-test "the plan is the one that a plain search finds" (rows: Rows, visits: Visits) {
+test "the plan, or the reason for none, is the one that a plain search finds" (
+  rows: Rows,
+  visits: Visits,
+) {
   diver = dive(rows, visits)
-  expect plan_or_none(diver) == plain_plan(diver, rows)
+  expect answer(diver) == plain_answer(diver, rows)
+}
+
+// Generated tables are seldom tight enough to trap a student, so this tries each table of three of
+// these rows. On pure nitrogen the last never traps, and the others do at different depths.
+const tight_rows: [Row; 5] = [
+  Row { half_time: 2, at_surface: 1000, slope: 100 },
+  Row { half_time: 20, at_surface: 1000, slope: 100 },
+  Row { half_time: 5, at_surface: 1000, slope: 130 },
+  Row { half_time: 40, at_surface: 1050, slope: 110 },
+  Row { half_time: 10, at_surface: 1310, slope: 100 },
+]
+
+test "a trap has the depth and the row that a plain search finds, wherever it is" {
+  var traps = Set<(Int, Int)>()
+  for table in 0..125 {
+    rows: Rows = [tight_rows[table / 25], tight_rows[table / 5 % 5], tight_rows[table % 5]]
+    for (depth, stay) in [(20_000, 5), (20_000, 600), (7400, 30)] {
+      var diver = new_diver(rows)
+      diver.set_mix(1000)
+      diver.move_to(depth, 1)
+      diver.stay(stay)
+
+      found = answer(diver)
+      expect found == plain_answer(diver, rows)
+      if found is :no_plan(:trapped(trap)) { traps.add((trap.depth_mm, trap.compartment)) }
+    }
+  }
+
+  // Every row was named at the last stop, at deeper ones, and between two levels.
+  for depth in [3000, 6000, 9000, 20_000] {
+    for row in 0..3 { expect traps.has((depth, row)) }
+  }
 }
 
 test "a student who follows the stops is within every limit at every second" (

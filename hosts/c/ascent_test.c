@@ -141,6 +141,28 @@ static void test_missed_stop(void) {
   ascent_drop_Diver(&diver);
 }
 
+// Pure nitrogen at 9 m has 1900 mbar, and the last row allows only 1820 at 6 m.
+static void test_trap(void) {
+  const ascent_Compartment table[] = {
+    classroom[0],
+    classroom[1],
+    {.half_time_seconds = HOUR, .surface_limit_mbar = 1040, .limit_mbar_per_metre = 130},
+  };
+
+  ascent_Diver diver = new_diver(table, 3);
+  MUST(ascent_Diver_set_mix(&diver, 1000));
+  MUST(ascent_Diver_move_to(&diver, 20000, MINUTE));
+  MUST(ascent_Diver_stay(&diver, 100 * HOUR));
+
+  ascent_PlanOrNoPlan answer = ascent_Diver_plan(&diver);
+  CHECK(answer.kind == ascent_PlanOrNoPlan_failed && answer.failed.kind == ascent_NoPlan_trapped);
+  CHECK(answer.failed.trapped.depth_mm == 9000 && answer.failed.trapped.compartment == 2);
+
+  MUST(ascent_Diver_set_mix(&diver, 700));
+  CHECK(follow_plan(&diver) > 0 && !ascent_Diver_breach(&diver).is_some);
+  ascent_drop_Diver(&diver);
+}
+
 // The deepest and longest dive, on pure nitrogen, with half-times up to the longest.
 static void test_largest_dive(void) {
   ascent_Compartment table[16];
@@ -169,6 +191,7 @@ int main(void) {
   test_bad_input_does_not_abort();
   test_live_countdown();
   test_missed_stop();
+  test_trap();
   test_largest_dive();
   puts("The C tests passed.");
 }
