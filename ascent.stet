@@ -10,6 +10,7 @@ import ./model/climb
 import ./model/limit { Limit, Slope, SurfaceLimit }
 import ./model/planner { Plan, Trap }
 import ./model/pressure { Depth, Mix, Move, MoveSeconds }
+import ./model/quickest
 import ./model/snapshot { Snapshot }
 import ./model/tissue { HalfTime, Tissue }
 import ./model/watcher { Sighting, Watcher }
@@ -370,6 +371,13 @@ export fn Diver.plan(self) -> Plan fails NoPlan {
     every stop in result.stops {
       stop.seconds > 0 and (stop.depth_mm % 3000 == 0 or stop.depth_mm == @depth)
     }
+  }
+
+  // The time is that of a student who waits only when the climb to the next level would be unsafe,
+  // and there's a stop at the present depth exactly when that's so now.
+  claim if succeeds {
+    quickest.surfaces_in(@snapshot(), result.seconds_to_surface)
+      and planner.begins_with_wait(result.stops, @depth) == quickest.has_to_wait(@snapshot())
   }
 
   // A student within the limits always gets a plan, unless a surface limit is below the nitrogen in

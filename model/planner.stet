@@ -4,6 +4,8 @@
 import ./climb
 import ./limit { Limit }
 import ./pressure { Depth, Mix }
+import ./quickest
+import ./snapshot { Snapshot }
 import ./tissue { Tissue }
 
 // In millimetres. It has to be a multiple of climb.speed.
@@ -83,7 +85,13 @@ pub spec fn suits(limit: Limit, mix: Mix) -> Bool {
   pressure.inhaled(stop_spacing, stop_spacing, mix) <= limit.at(0)
 }
 
+pub spec fn begins_with_wait(stops: [Stop], from: Depth) -> Bool {
+  stops.first() is some(stop) and stop.depth_mm == from
+}
+
 pub fn plan(start: [Tissue], from: Depth, mix: Mix) -> Plan fails Trap {
+  spec student = Snapshot { tissues: start, depth: from, mix }
+
   claim if succeeds {
     every held in start { keeps_limit(held, from, result.stops, 0, mix) }
   }
@@ -92,6 +100,11 @@ pub fn plan(start: [Tissue], from: Depth, mix: Mix) -> Plan fails Trap {
     every stop in result.stops {
       stop.seconds > 0 and (stop.depth_mm % stop_spacing == 0 or stop.depth_mm == from)
     }
+  }
+
+  claim if succeeds { quickest.surfaces_in(student, result.seconds_to_surface) }
+  claim if succeeds {
+    begins_with_wait(result.stops, from) == quickest.has_to_wait(student)
   }
 
   claim if every held in start { suits(held.limit, mix) } { succeeds }
@@ -115,6 +128,21 @@ pub fn plan(start: [Tissue], from: Depth, mix: Mix) -> Plan fails Trap {
       stop.seconds > 0 and (stop.depth_mm % stop_spacing == 0 or stop.depth_mm == from)
     }
 
+    // The total already counts the climbs that are still to come.
+    invariant quickest.reaches(
+      student,
+      Snapshot { tissues, depth, mix },
+      seconds_to_surface - depth.ceil_div(climb.speed),
+    )
+    invariant if depth == from {
+      stops.is_empty() and tissues == start
+    } else {
+      depth < from and begins_with_wait(stops, from) == quickest.has_to_wait(student)
+    }
+
+    spec arrived = Snapshot { tissues, depth, mix }
+    spec arrived_at = seconds_to_surface - depth.ceil_div(climb.speed)
+
     level = level_above(depth)
     if wait_until_safe(edit tissues, depth, level, mix) is some(stop) {
       stops.push(stop)
@@ -122,7 +150,18 @@ pub fn plan(start: [Tissue], from: Depth, mix: Mix) -> Plan fails Trap {
         else panic("every one of these seconds was rehearsed, so there can't be 2^63 of them")
     }
 
+    spec ready = Snapshot { tissues, depth, mix }
+    spec ready_at = seconds_to_surface - depth.ceil_div(climb.speed)
+    proof quickest.joins(student, arrived, ready, arrived_at, ready_at - arrived_at)
+
     rehearse_climb(edit tissues, depth, level, mix)
+    proof quickest.joins(
+      student,
+      ready,
+      Snapshot { tissues, depth: level, mix },
+      ready_at,
+      climb_seconds(depth, level),
+    )
     prove every row, held in start {
       keeps_limit(held, from, stops, level, mix)
         and tissues[row]
@@ -137,7 +176,17 @@ pub fn plan(start: [Tissue], from: Depth, mix: Mix) -> Plan fails Trap {
   Plan { stops, seconds_to_surface }
 }
 
+spec fn climb_seconds(from: Depth, to: Depth) -> Int {
+  from.ceil_div(climb.speed) - to.ceil_div(climb.speed)
+}
+
 fn rehearse_climb(edit tissues: List<Tissue>, from: Depth, to: Depth, mix: Mix) {
+  spec student = Snapshot { tissues: old tissues, depth: from, mix }
+
+  proved require to == level_above(from)
+  proved require every held in tissues { climb.keeps_limit(held, from, to, mix) }
+
+  claim quickest.reaches(student, Snapshot { tissues, depth: to, mix }, climb_seconds(from, to))
   claim tissues.size == old tissues.size
   claim every row, held in old tissues { tissues[row] == climb.after(held, from, to, mix) }
 
@@ -147,19 +196,38 @@ fn rehearse_climb(edit tissues: List<Tissue>, from: Depth, to: Depth, mix: Mix) 
       climb.after(tissues[row], depth, to, mix) == climb.after(held, from, to, mix)
     }
 
+    invariant to <= depth <= from
+      and every held in tissues { climb.keeps_limit(held, depth, to, mix) }
+    invariant quickest.reaches(
+      student,
+      Snapshot { tissues, depth, mix },
+      climb_seconds(from, depth),
+    )
+
+    spec before = Snapshot { tissues, depth, mix }
     next = climb.one_second_up(depth, to)
+    prove level_above(depth) == to and next == climb.one_second_up(depth, 0)
+    prove climb_seconds(from, next) == climb_seconds(from, depth) + 1
+    prove not quickest.has_to_wait(before)
     tissue.pass_second(edit tissues, pressure.inhaled(depth, next, mix))
+    prove Snapshot { tissues, depth: next, mix } == before.after_second(next)
     depth = next
   }
 }
 
-fn level_above(depth: Depth) -> Depth { (depth - 1) / stop_spacing * stop_spacing }
+internal fn level_above(depth: Depth) -> Depth {
+  claim result % 3000 == 0 and if depth > 0 { depth - 3000 <= result < depth } else { result == 0 }
+
+  (depth - 1) / stop_spacing * stop_spacing
+}
 
 // Waits until every tissue can climb to `level`, and returns that stop, or none if they already
 // can.
 fn wait_until_safe(edit tissues: List<Tissue>, depth: Depth, level: Depth, mix: Mix) -> Stop?
     fails Trap {
-  proved require level < depth <= level + stop_spacing
+  spec student = Snapshot { tissues: old tissues, depth, mix }
+
+  proved require depth > 0 and level == level_above(depth)
 
   claim if every held in old tissues { suits(held.limit, mix) } { succeeds }
   claim terminates
@@ -175,12 +243,18 @@ fn wait_until_safe(edit tissues: List<Tissue>, depth: Depth, level: Depth, mix: 
     }
   }
 
+  claim if succeeds { (result is not none) == quickest.has_to_wait(student) }
+  claim if succeeds {
+    quickest.reaches(student, Snapshot { tissues, depth, mix }, result?.seconds else 0)
+  }
+
   inhaled = pressure.inhaled(depth, depth, mix)
   var compartment = try first_unsafe(tissues, depth, level, mix)
   var seconds = 0
   loop {
     invariant every row, held in old tissues { tissues[row] == held.after_stay(inhaled, seconds) }
     invariant not climb.keeps_limit(tissues[compartment], depth, level, mix)
+    invariant quickest.reaches(student, Snapshot { tissues, depth, mix }, seconds)
     decreases tissues.sum(held => (held.nitrogen - inhaled).abs())
 
     // Waiting only helps a tissue that's giving off nitrogen.
@@ -194,7 +268,10 @@ fn wait_until_safe(edit tissues: List<Tissue>, depth: Depth, level: Depth, mix: 
       fail Trap { depth_mm: depth, compartment }
     }
 
+    spec before = Snapshot { tissues, depth, mix }
+    prove quickest.has_to_wait(before)
     tissue.pass_second(edit tissues, inhaled)
+    prove Snapshot { tissues, depth, mix } == before.after_second(depth)
     seconds += 1
 
     // Trying a climb costs far more than a second's wait, so the others are only tried once this
