@@ -380,6 +380,13 @@ export fn Diver.plan(self) -> Plan fails NoPlan {
       and planner.begins_with_wait(result.stops, @depth) == quickest.has_to_wait(@snapshot())
   }
 
+  // A trap is real. That student gets to its depth, and its row then never lets them leave.
+  claim if fails :trapped(trap) { quickest.ends_in(@snapshot(), trap) }
+
+  // A student is sent back down exactly when a limit is broken, and to the true ceiling.
+  claim (fails :above_ceiling(_)) == not @is_within_limits()
+  claim if fails :above_ceiling(ceiling) { ceiling == @ceiling() }
+
   // A student within the limits always gets a plan, unless a surface limit is below the nitrogen in
   // the mix at 3 metres. That's 1027 mbar for air, and at most 1300.
   claim if @is_within_limits()

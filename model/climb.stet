@@ -64,6 +64,20 @@ pub proof fn is_safe_when_lean(held: Tissue, from: Depth, to: Depth, mix: Mix) {
   }
 }
 
+// A climb that's safe for a tissue is safe with less nitrogen too.
+pub proof fn less_is_no_worse(more: Tissue, less: Tissue, from: Depth, to: Depth, mix: Mix) {
+  require more.holds_at_least(less)
+  decreases from
+  claim if keeps_limit(more, from, to, mix) { keeps_limit(less, from, to, mix) }
+
+  if to < from {
+    next = one_second_up(from, to)
+    inhaled = pressure.inhaled(from, next, mix)
+    tissue.second_keeps_order(more, less, inhaled)
+    less_is_no_worse(more.after_second(inhaled), less.after_second(inhaled), next, to, mix)
+  }
+}
+
 pub fn is_safe(start: Tissue, from: Depth, to: Depth, mix: Mix) -> Bool {
   claim result == keeps_limit(start, from, to, mix)
 

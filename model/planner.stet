@@ -107,6 +107,7 @@ pub fn plan(start: [Tissue], from: Depth, mix: Mix) -> Plan fails Trap {
     begins_with_wait(result.stops, from) == quickest.has_to_wait(student)
   }
 
+  claim if fails trap { quickest.ends_in(student, trap) }
   claim if every held in start { suits(held.limit, mix) } { succeeds }
   claim terminates
 
@@ -142,6 +143,12 @@ pub fn plan(start: [Tissue], from: Depth, mix: Mix) -> Plan fails Trap {
 
     spec arrived = Snapshot { tissues, depth, mix }
     spec arrived_at = seconds_to_surface - depth.ceil_div(climb.speed)
+
+    prove every trap: Trap {
+      if quickest.ends_in(arrived, trap) { quickest.ends_in(student, trap) }
+    } by {
+      quickest.ends_the_same(student, arrived_at, trap)
+    }
 
     level = level_above(depth)
     if wait_until_safe(edit tissues, depth, level, mix) is some(stop) {
@@ -248,6 +255,8 @@ fn wait_until_safe(edit tissues: List<Tissue>, depth: Depth, level: Depth, mix: 
     quickest.reaches(student, Snapshot { tissues, depth, mix }, result?.seconds else 0)
   }
 
+  claim if fails trap { quickest.ends_in(student, trap) }
+
   inhaled = pressure.inhaled(depth, depth, mix)
   var compartment = try first_unsafe(tissues, depth, level, mix)
   var seconds = 0
@@ -265,6 +274,7 @@ fn wait_until_safe(edit tissues: List<Tissue>, depth: Depth, level: Depth, mix: 
         }
       }
 
+      proof quickest.stuck_is_for_good(student, Trap { depth_mm: depth, compartment }, seconds)
       fail Trap { depth_mm: depth, compartment }
     }
 

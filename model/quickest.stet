@@ -2,7 +2,8 @@
 // otherwise wait. The planner's claims say that a plan is this student's trip. None of it is built.
 
 import ./climb
-import ./planner
+import ./planner { Trap }
+import ./pressure
 import ./snapshot { Snapshot }
 import ./tissue { Tissue }
 
@@ -38,6 +39,69 @@ pub spec fn surfaces_in(student: Snapshot, seconds: Int) -> Bool {
   reaches(student, after(student, seconds), seconds) and after(student, seconds).depth == 0
 }
 
+// A number of seconds with no upper limit.
+pub spec data Seconds { count: Int }
+
+// Whether the student is at the trap's depth, and its row isn't ready to leave.
+pub spec fn is_held(student: Snapshot, trap: Trap) -> Bool {
+  student.depth == trap.depth_mm
+    and student.depth > 0
+    and trap.compartment < student.tissues.size
+    and not is_ready(student, student.tissues[trap.compartment])
+}
+
+// Whether the student is held at every second from some time on.
+pub spec fn ends_in(student: Snapshot, trap: Trap) -> Bool {
+  any from: Seconds { is_held_from(student, trap, from) }
+}
+
+pub spec fn is_held_from(student: Snapshot, trap: Trap, from: Seconds) -> Bool {
+  from.count >= 0 and every later: Seconds {
+    if later.count >= from.count { is_held(after(student, later.count), trap) }
+  }
+}
+
+// Whether the student is held by a row that isn't giving off nitrogen.
+pub spec fn is_stuck(student: Snapshot, trap: Trap) -> Bool {
+  is_held(student, trap)
+    and student.tissues[trap.compartment].nitrogen
+      <= pressure.inhaled(student.depth, student.depth, student.mix)
+}
+
+proof fn stays_stuck(student: Snapshot, trap: Trap, at: Int, later: Int) {
+  require 0 <= at <= later, is_stuck(after(student, at), trap)
+  decreases later
+  claim is_stuck(after(student, later), trap)
+
+  if at < later {
+    stays_stuck(student, trap, at, later - 1)
+    before = after(student, later - 1)
+    held = before.tissues[trap.compartment]
+    fuller = held.after_second(pressure.inhaled(before.depth, before.depth, before.mix))
+    climb.less_is_no_worse(
+      fuller,
+      held,
+      before.depth,
+      planner.level_above(before.depth),
+      before.mix,
+    )
+    prove has_to_wait(before)
+  }
+}
+
+pub proof fn stuck_is_for_good(student: Snapshot, trap: Trap, at: Int) {
+  require at >= 0, is_stuck(after(student, at), trap)
+  claim ends_in(student, trap)
+
+  prove every later: Seconds {
+    if later.count >= at { is_held(after(student, later.count), trap) }
+  } by {
+    stays_stuck(student, trap, at, later.count)
+  }
+
+  prove is_held_from(student, trap, Seconds { count: at })
+}
+
 pub proof fn adds_up(student: Snapshot, first: Int, second: Int) {
   require first >= 0, second >= 0
   claim after(after(student, first), second) == after(student, first + second)
@@ -49,4 +113,27 @@ pub proof fn joins(student: Snapshot, middle: Snapshot, end: Snapshot, first: In
 
   adds_up(student, first, second)
   if second > 0 { adds_up(student, first, second - 1) }
+}
+
+// A trap that lies ahead of the student later on lay ahead from the start.
+pub proof fn ends_the_same(student: Snapshot, elapsed: Int, trap: Trap) {
+  spec midway = after(student, elapsed)
+
+  require elapsed >= 0, ends_in(midway, trap)
+
+  claim ends_in(student, trap)
+
+  prove every from: Seconds {
+    if is_held_from(midway, trap, from) {
+      is_held_from(student, trap, Seconds { count: elapsed + from.count })
+    }
+  } by {
+    prove every later: Seconds {
+      if later.count >= elapsed + from.count { is_held(after(student, later.count), trap) }
+    } by {
+      rest = Seconds { count: later.count - elapsed }
+      adds_up(student, elapsed, rest.count)
+      prove is_held(after(midway, rest.count), trap)
+    }
+  }
 }
