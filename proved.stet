@@ -4,6 +4,7 @@
 import ./ascent { Diver }
 import ./model/planner
 import ./model/pressure { Depth, Move, MoveSeconds }
+import ./model/quickest
 import ./model/tissue
 
 // A student who follows the stops reaches the surface, and no second on the way ends over a limit.
@@ -11,6 +12,7 @@ import ./model/tissue
 // may fast-forward each climb and stop, or animate them.
 pub fn following_the_stops_is_safe(start: Diver, is_animated: Bool) -> Bool {
   claim succeeds and result
+  claim terminates
 
   plan = start.plan() catch _ { return true }
   var diver = copy start
@@ -83,6 +85,37 @@ fn animate_stay(edit diver: Diver, seconds: Int) {
 
     diver.move_to(diver.depth_mm(), 1)
   }
+}
+
+// So it is for a simulator that asks for a plan at every second, and waits if the first stop is at
+// the present depth, or else goes up. There's a plan every time, its time counts down by one, and
+// the student surfaces just when the first plan said.
+pub fn asking_every_second_is_safe(start: Diver) -> Bool {
+  claim succeeds and result
+  claim terminates
+
+  first = start.plan() catch _ { return true }
+  var diver = copy start, left = first.seconds_to_surface
+  while left > 0 {
+    invariant quickest.surfaces_in(diver.snapshot(), left)
+    invariant diver.is_within_limits() and diver.breach() == start.breach()
+
+    spec before = diver.snapshot()
+    proof quickest.has_one_ending(before, left)
+    proof quickest.counts_down(before, left)
+    proof quickest.keeps_within_limits(before)
+
+    plan = diver.plan()
+    depth = diver.depth_mm()
+    if plan.seconds_to_surface != left or depth == 0 { return false }
+
+    is_at_stop = plan.stops.first() is some(stop) and stop.depth_mm == depth
+    diver.move_to(if is_at_stop { depth } else { diver.next_ascent_depth_mm() }, 1)
+    prove diver.snapshot() == quickest.after_second(before)
+    left -= 1
+  }
+
+  diver.depth_mm() == 0 and diver.is_within_limits() and diver.breach() == start.breach()
 }
 
 // One move gives exactly the loading and the record of playing it second by second. It may be a

@@ -137,3 +137,42 @@ pub proof fn ends_the_same(student: Snapshot, elapsed: Int, trap: Trap) {
     }
   }
 }
+
+proof fn stays_surfaced(student: Snapshot, at: Int, later: Int) {
+  require 0 <= at <= later, after(student, at).depth == 0
+  claim after(student, later).depth == 0
+}
+
+// A trip that surfaces has no other length, and no trap.
+pub proof fn has_one_ending(student: Snapshot, seconds: Int) {
+  require surfaces_in(student, seconds)
+
+  claim every other: Int {
+    if surfaces_in(student, other) { other == seconds }
+  } by {
+    if other < seconds { stays_surfaced(student, other, seconds - 1) }
+    if other > seconds { stays_surfaced(student, seconds, other - 1) }
+  }
+
+  claim every trap: Trap { not ends_in(student, trap) } by {
+    prove every from: Seconds { not is_held_from(student, trap, from) } by {
+      later = Seconds { count: max(from.count, seconds) }
+      stays_surfaced(student, seconds, later.count)
+      prove not is_held(after(student, later.count), trap)
+    }
+  }
+}
+
+pub proof fn counts_down(student: Snapshot, seconds: Int) {
+  require seconds > 0, surfaces_in(student, seconds)
+  claim student.depth > 0 and surfaces_in(after_second(student), seconds - 1)
+
+  if student.depth == 0 { stays_surfaced(student, 0, seconds - 1) }
+  adds_up(student, 1, seconds - 1)
+  if seconds > 1 { adds_up(student, 1, seconds - 2) }
+}
+
+pub proof fn keeps_within_limits(student: Snapshot) {
+  require student.is_within_limits()
+  claim after_second(student).is_within_limits() by { cases has_to_wait(student) }
+}
