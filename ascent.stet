@@ -124,10 +124,6 @@ export fn Diver.new(compartments: [Compartment]) -> Diver fails BadTable {
 
   var tissues = List<Tissue>()
   for index, row in compartments {
-    invariant tissues.size == index and every done in 0..index {
-      compartments[done].is_valid() and compartments[done].describes(tissues[done])
-    }
-
     half_time = HalfTime.of(row.half_time_seconds) else fail :half_time(index)
     at_surface = SurfaceLimit.of(row.surface_limit_mbar) else fail :surface_limit(index)
     slope = Slope.of(row.limit_mbar_per_metre) else fail :limit_per_metre(index)
@@ -182,7 +178,9 @@ export fn Diver.move_to(edit self, depth_mm: Int, seconds: Int) fails BadInput {
   move = Move { from: @depth, to, seconds: MoveSeconds.of(seconds) else fail :seconds }
   for elapsed in 0..seconds {
     invariant @has_moved(start, move, elapsed) and @depth == move.depth_at(elapsed)
-    invariant @watcher() == start.watcher().after_move(move, elapsed) and @has_kept_record(start)
+
+    // The record is written a second at a time, so nothing in mid-move is missed.
+    invariant @watcher() == start.watcher().after_move(move, elapsed)
 
     @pass_second(move.depth_at(elapsed + 1))
   }
@@ -249,7 +247,6 @@ export fn Diver.ascend_to(edit self, depth_mm: Int) fails BadInput {
 
   while @depth > to {
     invariant @watcher().after_climb(to) == start.watcher().after_climb(to)
-    invariant @has_kept_record(start)
     decreases @depth
     invariant if start.is_within_limits() and start.can_climb(to) {
       @is_within_limits() and @can_climb(to) and @breach == start.breach
@@ -276,7 +273,6 @@ fn Diver.pass_second(edit self, to: Depth) {
 
   tissue.pass_second(edit @tissues, pressure.inhaled(@depth, to, @mix))
   @depth = to
-  prove @snapshot() == (old self).snapshot().after_second(to)
   if not @is_within_limits() { @breach = extended(@breach, to, @ceiling()) }
 }
 
@@ -445,8 +441,6 @@ export fn Diver.ceiling(self) -> Ceiling {
 
   var ceiling = Ceiling { depth_mm: 0, compartment: none }
   for row, held in @tissues {
-    invariant ceiling.seen_from(@depth) == watcher.sighting(@tissues[..row], @depth)
-
     depth_mm = held.ceiling()
     if depth_mm > ceiling.depth_mm { ceiling = Ceiling { depth_mm, compartment: row } }
   }

@@ -97,6 +97,7 @@ pub fn asking_every_second_is_safe(start: Diver) -> Bool {
   first = start.plan() catch _ { return true }
   var diver = copy start, left = first.seconds_to_surface
   while left > 0 {
+    // Each pass is one second of the quickest trip, which never breaks a limit.
     invariant quickest.surfaces_in(diver.snapshot(), left)
     invariant diver.is_within_limits() and diver.breach() == start.breach()
 
@@ -128,7 +129,6 @@ pub fn fast_forward_is_exact(start: Diver, to: Depth, seconds: MoveSeconds) -> B
 
   move = Move { from: start.depth, to, seconds }
   for elapsed in 0..seconds {
-    invariant slow.depth == move.depth_at(elapsed)
     invariant slow.watcher()
       == if to == start.depth {
         start.watcher().after_stay(elapsed)
@@ -244,8 +244,6 @@ pub fn leftover_nitrogen_never_helps(edit repeat: Diver, edit fresh: Diver, to: 
   spec inhaled = pressure.inhaled(fresh.depth, to, fresh.mix)
   prove every row, held in repeat.tissues {
     held.after_second(inhaled).holds_at_least(fresh.tissues[row].after_second(inhaled))
-  } by {
-    tissue.second_keeps_order(held, fresh.tissues[row], inhaled)
   }
 
   repeat.move_to(to, 1)

@@ -73,6 +73,8 @@ pub proof fn less_is_no_worse(more: Tissue, less: Tissue, from: Depth, to: Depth
   if to < from {
     next = one_second_up(from, to)
     inhaled = pressure.inhaled(from, next, mix)
+
+    // The fuller tissue is still the fuller after this second.
     tissue.second_keeps_order(more, less, inhaled)
     less_is_no_worse(more.after_second(inhaled), less.after_second(inhaled), next, to, mix)
   }

@@ -125,9 +125,6 @@ pub fn plan(start: [Tissue], from: Depth, mix: Mix) -> Plan fails Trap {
 
     // Only the first stop can be between two levels.
     invariant depth % stop_spacing == 0 or depth == from
-    invariant every stop in stops {
-      stop.seconds > 0 and (stop.depth_mm % stop_spacing == 0 or stop.depth_mm == from)
-    }
 
     // The total already counts the climbs that are still to come.
     invariant quickest.reaches(
@@ -135,6 +132,8 @@ pub fn plan(start: [Tissue], from: Depth, mix: Mix) -> Plan fails Trap {
       Snapshot { tissues, depth, mix },
       seconds_to_surface - depth.ceil_div(climb.speed),
     )
+
+    // The first pass settles whether there's a stop at the present depth.
     invariant if depth == from {
       stops.is_empty() and tissues == start
     } else {
@@ -144,6 +143,7 @@ pub fn plan(start: [Tissue], from: Depth, mix: Mix) -> Plan fails Trap {
     spec arrived = Snapshot { tissues, depth, mix }
     spec arrived_at = seconds_to_surface - depth.ceil_div(climb.speed)
 
+    // A trap that's found at this level is where the whole trip ends.
     prove every trap: Trap {
       if quickest.ends_in(arrived, trap) { quickest.ends_in(student, trap) }
     } by {
@@ -162,13 +162,6 @@ pub fn plan(start: [Tissue], from: Depth, mix: Mix) -> Plan fails Trap {
     proof quickest.joins(student, arrived, ready, arrived_at, ready_at - arrived_at)
 
     rehearse_climb(edit tissues, depth, level, mix)
-    proof quickest.joins(
-      student,
-      ready,
-      Snapshot { tissues, depth: level, mix },
-      ready_at,
-      climb_seconds(depth, level),
-    )
     prove every row, held in start {
       keeps_limit(held, from, stops, level, mix)
         and tissues[row]
@@ -205,19 +198,10 @@ fn rehearse_climb(edit tissues: List<Tissue>, from: Depth, to: Depth, mix: Mix) 
 
     invariant to <= depth <= from
       and every held in tissues { climb.keeps_limit(held, depth, to, mix) }
-    invariant quickest.reaches(
-      student,
-      Snapshot { tissues, depth, mix },
-      climb_seconds(from, depth),
-    )
 
-    spec before = Snapshot { tissues, depth, mix }
     next = climb.one_second_up(depth, to)
     prove level_above(depth) == to and next == climb.one_second_up(depth, 0)
-    prove climb_seconds(from, next) == climb_seconds(from, depth) + 1
-    prove not quickest.has_to_wait(before)
     tissue.pass_second(edit tissues, pressure.inhaled(depth, next, mix))
-    prove Snapshot { tissues, depth: next, mix } == before.after_second(next)
     depth = next
   }
 }

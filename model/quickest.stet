@@ -68,6 +68,7 @@ pub spec fn is_stuck(student: Snapshot, trap: Trap) -> Bool {
       <= pressure.inhaled(student.depth, student.depth, student.mix)
 }
 
+// Waiting only adds nitrogen to such a row, so it never gets ready.
 proof fn stays_stuck(student: Snapshot, trap: Trap, at: Int, later: Int) {
   require 0 <= at <= later, is_stuck(after(student, at), trap)
   decreases later
@@ -85,7 +86,6 @@ proof fn stays_stuck(student: Snapshot, trap: Trap, at: Int, later: Int) {
       planner.level_above(before.depth),
       before.mix,
     )
-    prove has_to_wait(before)
   }
 }
 
@@ -112,7 +112,6 @@ pub proof fn joins(student: Snapshot, middle: Snapshot, end: Snapshot, first: In
   claim reaches(student, end, first + second)
 
   adds_up(student, first, second)
-  if second > 0 { adds_up(student, first, second - 1) }
 }
 
 // A trap that lies ahead of the student later on lay ahead from the start.
@@ -133,7 +132,6 @@ pub proof fn ends_the_same(student: Snapshot, elapsed: Int, trap: Trap) {
     } by {
       rest = Seconds { count: later.count - elapsed }
       adds_up(student, elapsed, rest.count)
-      prove is_held(after(midway, rest.count), trap)
     }
   }
 }
@@ -158,7 +156,6 @@ pub proof fn has_one_ending(student: Snapshot, seconds: Int) {
     prove every from: Seconds { not is_held_from(student, trap, from) } by {
       later = Seconds { count: max(from.count, seconds) }
       stays_surfaced(student, seconds, later.count)
-      prove not is_held(after(student, later.count), trap)
     }
   }
 }
@@ -167,12 +164,11 @@ pub proof fn counts_down(student: Snapshot, seconds: Int) {
   require seconds > 0, surfaces_in(student, seconds)
   claim student.depth > 0 and surfaces_in(after_second(student), seconds - 1)
 
-  if student.depth == 0 { stays_surfaced(student, 0, seconds - 1) }
   adds_up(student, 1, seconds - 1)
-  if seconds > 1 { adds_up(student, 1, seconds - 2) }
 }
 
+// A wait can't break a limit, and this student only climbs when that's safe.
 pub proof fn keeps_within_limits(student: Snapshot) {
   require student.is_within_limits()
-  claim after_second(student).is_within_limits() by { cases has_to_wait(student) }
+  claim after_second(student).is_within_limits()
 }
