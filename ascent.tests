@@ -160,6 +160,13 @@ test "bad input is refused, and changes nothing" {
   expect diver.depth_mm() == max_depth_mm
 }
 
+// The claims on what's refused read these constants, so they'd follow a slip in one.
+test "the ranges and the speed are those that README.md gives" {
+  expect max_depth_mm == 300_000 and stop_spacing_mm == 3000 and air_per_mille == 790
+  expect max_move_seconds == 24 * hour and max_half_time_seconds == 24 * hour
+  expect ascent_mm_per_second * minute == 9000
+}
+
 test "a bad table is refused, with its first bad row" {
   bad = Compartment { ..classroom[0], half_time_seconds: each(0, -1, max_half_time_seconds + 1) }
   expect Diver.new([]) fails :empty
