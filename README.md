@@ -26,8 +26,12 @@ what it prints. It checks every answer, so start from there. `out/ascent.h` desc
 | `breach()` | The time spent over a limit, and the worst moment |
 | `depth_mm()`, `loading(row)` | The depth, and one compartment's nitrogen and limit, for graphs |
 
-To follow a plan, call `ascend_to` and `stay` for each stop, and then `ascend_to(0)`. Or ask for a
-plan every second, and it counts down. After anything else, even a longer stop, ask again.
+There are three ways to follow a plan. After anything else, even a longer stop, ask again.
+- Call `ascend_to` and `stay` for each stop, and then `ascend_to(0)`.
+- Animate that, with `move_to(next_ascent_depth_mm(), 1)` for each second of a climb. It lands on
+  every stop. For any other target, use the deeper of the target and `next_ascent_depth_mm()`.
+- Ask for a plan every second, and it counts down. Wait a second if its first stop is at the present
+  depth, and otherwise go up for a second.
 
 ## The model
 - **Water.** The surface is at 1 bar, and every 10 m adds 1 more. There's no water vapor or altitude.
@@ -49,24 +53,49 @@ Planning takes time in proportion to the stops. With 16 compartments, that's abo
 hours of them. Saturation at 300 m took 1 s, and 16 s with the slowest half-times and tight limits.
 
 ## What's proved
-These hold for every table and dive, in the model's own steps of one second.
-- A student who follows a plan reaches the surface, and is within every limit at the end of every
-  second, counting the gas absorbed on the way. Waiting at any depth never takes a student over a limit.
-- Planning always ends. A student within the limits gets a plan, unless a surface limit is below the
-  mix's nitrogen at 3 m.
-- One long move or stay gives exactly the loading of playing it second by second.
-- A surface break is that many seconds of breathing air, and nothing else. Of two students who make
-  the same dive, one who starts with more nitrogen in every compartment never has less, or a
-  shallower ceiling.
-- The ceiling is the shallowest depth within every limit, and the compartment that it names sets it.
-- A depth, time or mix is refused exactly when it's out of range, and the student is then unchanged.
+These hold for every table and dive, in the model's own steps of one second. The claims on single
+calls are in ascent.stet, and the laws about several calls are in proved.stet.
+- **The table.** It's accepted exactly when it has rows and they're all in range. Each compartment
+  gets its own row's half-time and limit, and no call changes them. `loading` shows the nitrogen and
+  the limit that the proofs below speak of, and its rounding never hides or invents a broken limit.
+- **The stops.** A student who follows a plan in any of the three ways above reaches the surface, and
+  is within every limit at the end of every second, counting the gas absorbed on the way. Waiting at
+  any depth never takes a student over a limit.
+- **The countdown.** The time to the surface is that of a student who waits only while the climb to
+  the next level is unsafe. One who asks every second gets a plan each time, with one second less,
+  and surfaces just when the first plan said.
+- **No plan.** Planning always ends. It gives `above_ceiling`, with the true ceiling, exactly when a
+  limit is broken. Otherwise there's a plan, unless a surface limit is below the mix's nitrogen at
+  3 m. If it gives `trapped`, a student who goes up whenever that's safe gets to that depth and never
+  leaves it, and from some time on the row that's named is never ready for the climb.
+- **Fast-forwarding.** One long move, stay or ascent gives exactly the loading and the record of
+  playing it second by second.
+- **The record.** `breach` counts every second that ends over a limit, and no other, even in the
+  middle of a fast-forward. It keeps the first moment that was furthest above the ceiling, and no
+  call erases it or makes it look better.
+- **Repeat dives.** A surface break is that many seconds of breathing air, and nothing else. Of two
+  students who make the same dive, one who starts with more nitrogen in every compartment never has
+  less, or a shallower ceiling.
+- **The ceiling** is the shallowest depth within every limit, and it names the first compartment that
+  sets it.
+- **Bad input.** A depth, time or mix is refused exactly when it's out of range, and the student is
+  then unchanged.
+
+The proofs stop at the model's arithmetic. They show that pressure and limits follow the formulas
+above, that a move is steady to the millimetre, and that each second takes nitrogen toward what's
+breathed and never past it. They don't show that it gets there at the right rate.
 
 ## What's only tested
-- That the steps match the textbook exponential for each half-time, and the formulas for pressure,
-  limits and the depths along a move. The proofs above use those same formulas.
-- That stops are as short as they can be, name the right compartment and add up to the time shown,
-  that `trapped` is only reported at a stop that never clears, and that a plan counts down. Plans
-  are compared with a slow, plain search.
-- The record that `breach` gives, the numbers that `loading` gives, and the checks on the table.
+- That the steps match the textbook exponential for each half-time, that climbs are at 9 m a
+  minute, and that the ranges of a move are 300 m and 24 hours.
+- That each stop is as short as it can be and names the right compartment, that the stops and climbs
+  add up to the time shown, and that the list of stops counts down as that time does. Plans are
+  compared with a slow, plain search, and so is the row that `trapped` names when several never clear.
+- Which reason, and which row, a refused table or call gives.
 - The calls from C. As with any C library, a freed handle or a false size isn't caught, and running
   out of memory aborts.
+
+## What's checked as it runs
+The library aborts if a half-time has no rate, or if the seconds in a plan or in the record reach
+2^63. A test tries every half-time, and those seconds are worked out one at a time, so no run gets
+that far.

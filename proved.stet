@@ -239,6 +239,7 @@ pub fn leftover_nitrogen_never_helps(edit repeat: Diver, edit fresh: Diver, to: 
   proved require carries_more(repeat, fresh)
 
   claim succeeds and carries_more(repeat, fresh)
+  claim repeat.snapshot() == (old repeat).snapshot().after_second(to)
   claim repeat.ceiling().depth_mm >= fresh.ceiling().depth_mm
 
   spec inhaled = pressure.inhaled(fresh.depth, to, fresh.mix)
