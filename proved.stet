@@ -97,8 +97,10 @@ pub fn asking_every_second_is_safe(start: Diver) -> Bool {
   first = start.plan() catch _ { return true }
   var diver = copy start, left = first.seconds_to_surface
   while left > 0 {
-    // Each pass is one second of the quickest trip, which never breaks a limit.
+    // Each pass is one second of the quickest trip.
     invariant quickest.surfaces_in(diver.snapshot(), left)
+
+    // No second so far has ended over a limit.
     invariant diver.is_within_limits() and diver.breach() == start.breach()
 
     spec before = diver.snapshot()
