@@ -307,6 +307,23 @@ test "a student between two levels who can't reach the upper one stops where the
     == [20_500, 18_000, 15_000, 12_000, 9000, 6000, 3000]
 }
 
+test "a student who makes every stop, and climbs at just the speed that's exported, is safe" {
+  // The climb to 3 metres is a millimetre more than ten seconds' worth.
+  var diver = at_wreck(25 * minute)
+  diver.ascend_to(4501)
+  plan = diver.plan()
+
+  for (depth, seconds) in plan.stops.map(stop => (stop.depth_mm, stop.seconds)) + [(0, 0)] {
+    while diver.depth_mm() > depth {
+      diver.move_to(max(diver.depth_mm() - ascent_mm_per_second, depth), 1)
+    }
+
+    diver.stay(seconds)
+  }
+
+  expect diver.breach() is none
+}
+
 test "after a missed stop there's no plan until the student is back below the ceiling" {
   var diver = at_wreck(25 * minute)
   diver.ascend_to(0)
