@@ -2,6 +2,7 @@
 // nothing here is built into the library.
 
 import ./ascent { Diver }
+import ./model/climb
 import ./model/planner
 import ./model/pressure { Depth, Move, MoveSeconds }
 import ./model/quickest
@@ -85,6 +86,128 @@ fn animate_stay(edit diver: Diver, seconds: Int) {
 
     diver.move_to(diver.depth_mm(), 1)
   }
+}
+
+// So it is for a simulator that works out its own depths. It may pace each climb as it likes, if
+// the student never rises more than 150 mm in a second, and arrives when a climb at that speed
+// would. `wishes` has the depth that it would like, by the stop that's ahead and the seconds that
+// are left.
+pub fn any_pace_is_safe(start: Diver, wishes: Map<(Int, Int), Int>) -> Bool {
+  claim succeeds and result
+  claim terminates
+
+  plan = start.plan() catch _ { return true }
+
+  // The guide makes the trip that was planned, and never has less nitrogen than the student.
+  var diver = copy start, guide = copy start
+  for at, stop in plan.stops {
+    invariant diver.is_within_limits() and diver.breach() == start.breach()
+    invariant carries_more(guide, diver) and guide.is_within_limits()
+    invariant guide.mix == start.mix and guide.has_same_table(start)
+    invariant guide.depth == planner.depth_after(start.depth, plan.stops[..at])
+    invariant guide.depth <= start.depth
+    invariant every row, held in start.tissues {
+      guide.tissues[row] == planner.after_stops(held, start.depth, plan.stops[..at], start.mix)
+    }
+
+    prove every held in start.tissues {
+      planner.keeps_limit(held, start.depth, plan.stops[..at], stop.depth_mm, start.mix)
+    } by {
+      planner.keeps_limit_up_to(held, start.depth, plan.stops, 0, start.mix, at)
+    }
+
+    prove planner.keeps_limit(
+      start.tissues[0],
+      start.depth,
+      plan.stops[..at],
+      stop.depth_mm,
+      start.mix,
+    )
+    prove stop.depth_mm <= guide.depth and guide.can_climb(stop.depth_mm)
+    climb_at_own_pace(edit diver, edit guide, stop.depth_mm, wishes)
+    stay_together(edit diver, edit guide, stop.seconds)
+  }
+
+  climb_at_own_pace(edit diver, edit guide, 0, wishes)
+  diver.depth == 0 and diver.is_within_limits() and diver.breach() == start.breach()
+}
+
+fn climb_at_own_pace(
+  edit diver: Diver,
+  edit guide: Diver,
+  to: Depth,
+  wishes: Map<(Int, Int), Int>,
+) {
+  spec start = old guide
+
+  proved require to == guide.depth or (to < guide.depth and to % 3000 == 0)
+  proved require carries_more(guide, diver) and guide.can_climb(to)
+  proved require guide.is_within_limits() and diver.is_within_limits()
+
+  claim succeeds and guide.depth == to and guide.is_climbing(start, to)
+  claim carries_more(guide, diver) and guide.is_within_limits()
+  claim diver.is_within_limits() and diver.breach() == (old diver).breach()
+  claim terminates
+
+  var left = (diver.depth_mm() - to).ceil_div(150)
+  while left > 0 {
+    invariant guide.is_climbing(start, to) and guide.can_climb(to) and guide.is_within_limits()
+    invariant diver.is_within_limits() and diver.breach() == (old diver).breach()
+    invariant holds_more(guide, diver)
+
+    // The student is never behind the guide, and is less than a second ahead.
+    invariant left >= 0 and to + 150 * (left - 1) < diver.depth <= guide.depth <= to + 150 * left
+    invariant to <= diver.depth and (left == 0 or to % 150 == 0)
+    decreases left
+
+    left -= 1
+    wish = wishes.get((to, left)) else 0
+    depth = wish.clamp(max(diver.depth_mm() - 150, to), min(diver.depth_mm(), to + 150 * left))
+
+    spec more = pressure.inhaled(guide.depth, to + 150 * left, guide.mix)
+    spec less = pressure.inhaled(diver.depth, depth, diver.mix)
+    prove less <= more
+    prove every row, held in guide.tissues {
+      held.after_second(more).holds_at_least(diver.tissues[row].after_second(less))
+    } by {
+      tissue.second_keeps_order(held, diver.tissues[row], more)
+      tissue.more_inhaled_is_more_held(diver.tissues[row], more, less)
+    }
+
+    guide.move_to(guide.next_ascent_depth_mm(), 1)
+
+    // The guide is ready for where the student is about to be.
+    prove guide.depth == to + 150 * left and guide.can_climb(to) and guide.is_within_limits()
+    prove depth >= climb.one_second_up(guide.depth, to)
+    prove every held in guide.tissues { held.tolerates(climb.one_second_up(guide.depth, to)) }
+    prove every held in guide.tissues { held.tolerates(depth) }
+
+    diver.move_to(depth, 1)
+    prove holds_more(guide, diver)
+    prove diver.is_within_limits()
+  }
+}
+
+fn stay_together(edit diver: Diver, edit guide: Diver, seconds: Int) {
+  spec start = old guide
+
+  proved require seconds >= 0 and carries_more(guide, diver)
+  proved require guide.is_within_limits() and diver.is_within_limits()
+
+  claim succeeds and guide.has_stayed(start, seconds)
+  claim carries_more(guide, diver) and guide.is_within_limits()
+  claim diver.is_within_limits() and diver.breach() == (old diver).breach()
+
+  spec inhaled = pressure.inhaled(guide.depth, guide.depth, guide.mix)
+  prove every row, held in guide.tissues {
+    held.after_stay(inhaled, seconds)
+      .holds_at_least(diver.tissues[row].after_stay(inhaled, seconds))
+  } by {
+    tissue.stay_keeps_order(held, diver.tissues[row], inhaled, seconds)
+  }
+
+  diver.stay(seconds)
+  guide.stay(seconds)
 }
 
 // So it is for a simulator that asks for a plan at every second, and waits if the first stop is at
@@ -226,13 +349,17 @@ pub fn surface_break_only_breathes_air(start: Diver, seconds: Int) -> Diver {
   diver
 }
 
-// Whether two students have the same table, depth and mix, and the first has at least as much
-// nitrogen in every compartment.
-pub spec fn carries_more(repeat: Diver, fresh: Diver) -> Bool {
-  repeat.depth == fresh.depth
-    and repeat.mix == fresh.mix
-    and repeat.tissues.size == fresh.tissues.size
-    and every row, held in repeat.tissues { held.holds_at_least(fresh.tissues[row]) }
+// Whether two students have the same table and mix, and the first has at least as much nitrogen in
+// every compartment.
+pub spec fn holds_more(more: Diver, less: Diver) -> Bool {
+  more.mix == less.mix
+    and more.tissues.size == less.tissues.size
+    and every row, held in more.tissues { held.holds_at_least(less.tissues[row]) }
+}
+
+// The same, for two at one depth.
+pub spec fn carries_more(more: Diver, less: Diver) -> Bool {
+  more.depth == less.depth and holds_more(more, less)
 }
 
 // Leftover nitrogen never counts in a student's favor. Through each second of the same dive, the

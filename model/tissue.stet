@@ -85,6 +85,26 @@ pub proof fn second_keeps_order(more: Tissue, less: Tissue, inhaled: Nitrogen) {
   claim more.after_second(inhaled).holds_at_least(less.after_second(inhaled))
 }
 
+pub proof fn stay_keeps_order(more: Tissue, less: Tissue, inhaled: Nitrogen, seconds: Int) {
+  require more.holds_at_least(less)
+  decreases max(seconds, 0)
+  claim more.after_stay(inhaled, seconds).holds_at_least(less.after_stay(inhaled, seconds))
+
+  if seconds > 0 {
+    stay_keeps_order(more, less, inhaled, seconds - 1)
+    second_keeps_order(
+      more.after_stay(inhaled, seconds - 1),
+      less.after_stay(inhaled, seconds - 1),
+      inhaled,
+    )
+  }
+}
+
+pub proof fn more_inhaled_is_more_held(held: Tissue, more: Nitrogen, less: Nitrogen) {
+  require more >= less
+  claim held.after_second(more).holds_at_least(held.after_second(less))
+}
+
 pub fn pass_second(edit tissues: List<Tissue>, inhaled: Nitrogen) {
   claim tissues.size == old tissues.size
   claim every row, held in old tissues { tissues[row] == held.after_second(inhaled) }
