@@ -10,7 +10,7 @@
 
 ## What must always hold
 1. If I follow the stops exactly, I never go over any compartment's limit, even with the gas that I
-   absorb on the way up.
+   absorb on the way up, and however my simulator rounds a climb at 9 m a minute.
 2. Fast-forwarding my dive gives the same loading as playing it second by second.
 3. The nitrogen left from my last dive is still there in my next, less only what I breathed out.
 4. The ceiling that I'm shown is the shallowest depth within every limit, and it names the

@@ -26,10 +26,12 @@ what it prints. It checks every answer, so start from there. `out/ascent.h` desc
 | `breach()` | The time spent over a limit, and the worst moment |
 | `depth_mm()`, `loading(row)` | The depth, and one compartment's nitrogen and limit, for graphs |
 
-There are three ways to follow a plan. After anything else, even a longer stop, ask again.
+There are four ways to follow a plan. After anything else, even a longer stop, ask again.
 - Call `ascend_to` and `stay` for each stop, and then `ascend_to(0)`.
 - Animate that, with `move_to(next_ascent_depth_mm(), 1)` for each second of a climb. It lands on
   every stop. For any other target, use the deeper of the target and `next_ascent_depth_mm()`.
+- Make the same stops, and work out each climb's depths yourself. Never rise more than 150 mm in a
+  second, and take the climb's height divided by that, rounded up, in seconds.
 - Ask for a plan every second, and it counts down. Wait a second if its first stop is at the present
   depth, and otherwise go up for a second.
 
@@ -39,7 +41,8 @@ There are three ways to follow a plan. After anything else, even a longer stop, 
 - **Surface breaks.** At depth 0 the student breathes air, whatever is in the tank.
 - **Stops** are at multiples of 3 m, or where the student is if the next level isn't safe yet. Each
   lasts the fewest whole seconds that make the next climb safe. Climbs are at 9 m a minute, and their
-  first second is cut short at a multiple of 150 mm.
+  first second is cut short at a multiple of 150 mm. A climb counts as safe only if it has a second
+  to spare: each of its depths has to be allowed a second before the student gets there, too.
 - **Rounding.** Ceilings go to the next deeper millimetre, and loadings up to the next microbar.
 - **A missed stop** counts once the student is above the ceiling. `plan` then fails with
   `above_ceiling`, which says how deep to go, and gives stops again once every limit is met. Nitrogen
@@ -58,7 +61,7 @@ calls are in ascent.stet, and the laws about several calls are in proved.stet.
 - **The table.** It's accepted exactly when it has rows and they're all in range. Each compartment
   gets its own row's half-time and limit, and no call changes them. `loading` shows the nitrogen and
   the limit that the proofs below speak of, and its rounding never hides or invents a broken limit.
-- **The stops.** A student who follows a plan in any of the three ways above reaches the surface, and
+- **The stops.** A student who follows a plan in any of the four ways above reaches the surface, and
   is within every limit at the end of every second, counting the gas absorbed on the way. Waiting at
   any depth never takes a student over a limit.
 - **The countdown.** The time to the surface is that of a student who waits only while the climb to
@@ -91,6 +94,7 @@ breathed and never past it. They don't show that it gets there at the right rate
 - That each stop is as short as it can be and names the right compartment, that the stops and climbs
   add up to the time shown, and that the list of stops counts down as that time does. Plans are
   compared with a slow, plain search, and so is the row that `trapped` names when several never clear.
+- That a steady climb is still safe if its seconds are rounded down.
 - Which reason, and which row, a refused table or call gives.
 - The calls from C. As with any C library, a freed handle or a false size isn't caught, and running
   out of memory aborts.

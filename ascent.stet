@@ -23,7 +23,7 @@ export const max_limit_mbar_per_metre = limit.max_slope
 // The longest that one change of depth can take. A stay can be of any length.
 export const max_move_seconds = pressure.max_move_seconds
 
-// How fast Diver.ascend_to goes up.
+// How fast a plan's climbs go up. Each takes its height divided by this, rounded up, in seconds.
 export const ascent_mm_per_second = climb.speed
 
 // The distance between the levels at which a plan may stop.
@@ -227,8 +227,8 @@ export fn Diver.stay(edit self, seconds: Int) fails BadInput {
   }
 }
 
-// Goes up to a depth that's no deeper than the present one, at ascent_mm_per_second. It doesn't
-// stop at the ceiling.
+// Goes up to a depth that's no deeper than the present one, at ascent_mm_per_second. Its first
+// second is cut short at a multiple of that. It doesn't stop at the ceiling.
 export fn Diver.ascend_to(edit self, depth_mm: Int) fails BadInput {
   spec start = old self
 
@@ -355,8 +355,9 @@ pub fn Diver.is_within_limits(self) -> Bool {
 export fn Diver.depth_mm(self) -> Int { @depth }
 
 // The stops from here to the surface, on the present mix. To follow them, call Diver.ascend_to and
-// Diver.stay for each, and then Diver.ascend_to with 0. After doing anything else, even staying
-// longer, ask again.
+// Diver.stay for each, and then Diver.ascend_to with 0. A climb may be made with Diver.move_to
+// instead, if it takes as long and is never faster than ascent_mm_per_second. After doing anything
+// else, even staying longer, ask again.
 export fn Diver.plan(self) -> Plan fails NoPlan {
   claim if succeeds {
     @is_within_limits()

@@ -25,14 +25,16 @@ pub spec fn after(held: Tissue, from: Depth, to: Depth, mix: Mix) -> Tissue {
   after(held.after_second(pressure.inhaled(from, next, mix)), next, to, mix)
 }
 
-// Whether a tissue is within its limit after each second of a climb, counting what it absorbs.
+// Whether a tissue is within its limit after each second of a climb, counting what it absorbs. It
+// has to be ready for each depth a second early too, since a simulator that rounds the climb in its
+// own way can get there that much sooner.
 pub spec fn keeps_limit(held: Tissue, from: Depth, to: Depth, mix: Mix) -> Bool {
   decreases from
 
   if from <= to { return true }
   next = one_second_up(from, to)
   later = held.after_second(pressure.inhaled(from, next, mix))
-  later.tolerates(next) and keeps_limit(later, next, to, mix)
+  held.tolerates(next) and later.tolerates(next) and keeps_limit(later, next, to, mix)
 }
 
 // A climb that passes a multiple of the speed is the same as two climbs that meet there.
@@ -88,6 +90,7 @@ pub fn is_safe(start: Tissue, from: Depth, to: Depth, mix: Mix) -> Bool {
     invariant keeps_limit(start, from, to, mix) == keeps_limit(held, depth, to, mix)
 
     next = one_second_up(depth, to)
+    if not held.tolerates(next) { return false }
     held = held.after_second(pressure.inhaled(depth, next, mix))
     if not held.tolerates(next) { return false }
     depth = next

@@ -14,7 +14,8 @@ pub const stop_spacing = 3000
 pub data Stop {
   // A multiple of stop_spacing_mm, or else the student's present depth.
   depth_mm: Depth,
-  // How long to stay, after arriving. It's the least that makes the climb to the next level safe.
+  // How long to stay, after arriving. It's the least that makes the climb to the next level safe,
+  // with a second to spare.
   seconds: Int,
   // The row that's the last to be ready for that climb, or the first of several.
   compartment: Size,

@@ -1,6 +1,6 @@
 // Tries plans for generated tables and dives, using only what the simulator can call.
 
-import ../ascent { Compartment, Diver, NoPlan }
+import ../ascent { Compartment, Diver, Loading, NoPlan }
 import ../model/planner { Plan, Stop, Trap }
 
 // Short half-times keep the stops short. The limits go down to the least that's allowed.
@@ -38,8 +38,13 @@ fn dive(rows: Rows, visits: Visits) -> Diver {
   diver
 }
 
+fn loading(diver: Diver, row: Int) -> Loading {
+  diver.loading(row) else panic("the table has that row")
+}
+
 fn is_over(diver: Diver, row: Int) -> Bool {
-  diver.loading(row) is some(held) and held.nitrogen_microbar > held.limit_microbar
+  held = loading(diver, row)
+  held.nitrogen_microbar > held.limit_microbar
 }
 
 fn first_over(diver: Diver, rows: Rows) -> Size? {
@@ -50,13 +55,16 @@ fn first_over(diver: Diver, rows: Rows) -> Size? {
   none
 }
 
-// The rows that would be over their limits at any second of a climb, in order.
+// The rows that would be over their limits at any second of a climb, or if they got to that
+// second's depth a second early, in order.
 fn hurt_by_climb(start: Diver, rows: Rows, to: Int) -> List<Size> {
   var diver = copy start, hurt = List<Size>()
   while diver.depth_mm() > to {
+    before = copy diver
     diver.move_to(diver.next_ascent_depth_mm(), 1)
     for row in 0..rows.size {
-      if is_over(diver, row) { hurt.push_unique(row) }
+      is_early = loading(before, row).nitrogen_microbar > loading(diver, row).limit_microbar
+      if is_early or is_over(diver, row) { hurt.push_unique(row) }
     }
   }
 
@@ -168,6 +176,25 @@ test "a student who follows the stops is within every limit at every second" (
   }
 
   expect diver.breach() == recorded and seconds == plan.seconds_to_surface + 600
+}
+
+type Lead = Int where 0 <= it < 150
+
+test "a steady climb is safe whether its seconds are rounded up or down" (rows: Rows, lead: Lead) {
+  // The wreck's depth leaves `lead` over, after a whole number of seconds' climb.
+  var diver = new_diver(rows)
+  diver.move_to(30_000 + lead, 60)
+  diver.stay(600)
+  plan = plan_or_none(diver) else return
+
+  rounding = each(0, 149)
+  for (depth, stay) in plan.stops.map(stop => (stop.depth_mm, stop.seconds)) + [(0, 600)] {
+    height = diver.depth_mm() - depth
+    if height > 0 { diver.move_to(depth, max((height + rounding) / 150, 1)) }
+    diver.stay(stay)
+  }
+
+  expect diver.breach() is none
 }
 
 test "asking again on the way up gives the rest of the same plan" (rows: Rows, visits: Visits) {

@@ -102,8 +102,8 @@ static void test_live_countdown(void) {
   // These stops were worked out separately, with the textbook equation in floating point.
   ascent_Plan first = plan_for(&diver);
   const ascent_Stop *stops = first.stops.data;
-  CHECK(first.stops.size == 2 && first.seconds_to_surface == 973);
-  CHECK(stops[0].depth_mm == 6000 && stops[0].seconds == 156 && stops[0].compartment == 1);
+  CHECK(first.stops.size == 2 && first.seconds_to_surface == 974);
+  CHECK(stops[0].depth_mm == 6000 && stops[0].seconds == 157 && stops[0].compartment == 1);
   CHECK(stops[1].depth_mm == 3000 && stops[1].seconds == 550 && stops[1].compartment == 1);
 
   for (int64_t left = first.seconds_to_surface; left > 0; left--) {
