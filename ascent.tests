@@ -372,6 +372,17 @@ test "a trap can be at a deep stop, and name any row" {
   expect diver.plan() fails :trapped(trap) and trap == Trap { depth_mm: 9000, compartment: row }
 }
 
+// Each plan should take a few dozen steps. At millions, this runs out of time.
+test "a simulator can ask for a plan at every second while a slow compartment traps the student" {
+  var diver = Diver.new([row_of(24 * hour, 1000, 100)])
+  diver.visit(4000, 100 * hour)
+  diver.ascend_to(3000)
+  for _ in 0..hour {
+    expect diver.plan() fails :trapped(Trap { depth_mm: 3000, compartment: 0 })
+    diver.stay(1)
+  }
+}
+
 test "a trap names the row that never clears, and not an earlier one that fills during the wait" {
   // At 3 metres the first row is ready at once, and only fills while the student waits in vain.
   var diver = Diver.new([row_of(24 * hour, 1000, 100), row_of(minute, 1000, 100)])
