@@ -383,6 +383,34 @@ test "a simulator can ask for a plan at every second while a slow compartment tr
   }
 }
 
+type SlowHalfTime = Int where hour <= it <= 3 * hour
+type TightLimit = Int where 1000 <= it <= 1100
+type Level = Int where 1 <= it <= 10
+type Offset = Int where 0 <= it <= 1000
+type RowIndex = Int where 0 <= it < 3
+
+// A planner that waited to see the row settle would rehearse many hours for each of these plans.
+test "a row that can never clear is reported without waiting for it to settle" (
+  half_time: SlowHalfTime,
+  at_surface: TightLimit,
+  level: Level,
+  offset: Offset,
+  row: RowIndex,
+) {
+  var rows = List.filled(3, row_of(5 * minute, 100_000, 100))
+  rows[row] = row_of(half_time, at_surface, 100)
+  depth = level * 3000 - offset
+
+  // The leaner mix leaves the row giving off nitrogen, but never enough.
+  var diver = Diver.new(rows)
+  diver.set_mix(1000)
+  diver.visit(depth, 7 * half_time)
+  diver.set_mix(990)
+  for _ in 0..1000 {
+    expect diver.plan() fails :trapped(trap) and trap == Trap { depth_mm: depth, compartment: row }
+  }
+}
+
 test "a trap names the row that never clears, and not an earlier one that fills during the wait" {
   // At 3 metres the first row is ready at once, and only fills while the student waits in vain.
   var diver = Diver.new([row_of(24 * hour, 1000, 100), row_of(minute, 1000, 100)])
