@@ -243,25 +243,14 @@ fn wait_until_safe(edit tissues: List<Tissue>, depth: Depth, level: Depth, mix: 
   claim if fails trap { quickest.ends_in(student, trap) }
 
   inhaled = pressure.inhaled(depth, depth, mix)
-  var compartment = try first_unsafe(tissues, depth, level, mix)
+  var compartment = try row_to_wait_for(tissues, depth, level, mix)
   var seconds = 0
   loop {
     invariant every row, held in old tissues { tissues[row] == held.after_stay(inhaled, seconds) }
     invariant not climb.keeps_limit(tissues[compartment], depth, level, mix)
+    invariant climb.keeps_limit(tissues[compartment].settled_on(inhaled), depth, level, mix)
     invariant quickest.reaches(student, Snapshot { tissues, depth, mix }, seconds)
     decreases tissues.sum(held => (held.nitrogen - inhaled).abs())
-
-    // Waiting only helps a tissue that's giving off nitrogen.
-    if tissues[compartment].nitrogen <= inhaled {
-      prove not suits(tissues[compartment].limit, mix) by {
-        if suits(tissues[compartment].limit, mix) {
-          climb.is_safe_when_lean(tissues[compartment], depth, level, mix)
-        }
-      }
-
-      proof quickest.stuck_is_for_good(student, Trap { depth_mm: depth, compartment }, seconds)
-      fail Trap { depth_mm: depth, compartment }
-    }
 
     spec before = Snapshot { tissues, depth, mix }
     prove quickest.has_to_wait(before)
@@ -272,13 +261,42 @@ fn wait_until_safe(edit tissues: List<Tissue>, depth: Depth, level: Depth, mix: 
     // Trying a climb costs far more than a second's wait, so the others are only tried once this
     // one is ready. They all have to be tried then, since the wait may have loaded a slow one.
     if climb.is_safe(tissues[compartment], depth, level, mix) {
-      compartment = first_unsafe(tissues, depth, level, mix) else break
+      spec waited = Snapshot { tissues, depth, mix }
+      prove every trap: Trap {
+        if quickest.ends_in(waited, trap) { quickest.ends_in(student, trap) }
+      } by {
+        quickest.ends_the_same(student, seconds, trap)
+      }
+
+      compartment = row_to_wait_for(tissues, depth, level, mix) else break
     }
   }
 
   Stop { depth_mm: depth, seconds, compartment }
 }
 
-fn first_unsafe(tissues: [Tissue], from: Depth, to: Depth, mix: Mix) -> Size? {
-  tissues.find_where(held => not climb.is_safe(held, from, to, mix))
+// The first row that can't climb to `level` yet, or none if they all can. It fails if no wait would
+// get that row ready.
+fn row_to_wait_for(tissues: [Tissue], depth: Depth, level: Depth, mix: Mix) -> Size? fails Trap {
+  spec student = Snapshot { tissues, depth, mix }
+
+  proved require depth > 0 and level == level_above(depth)
+
+  claim if every held in tissues { suits(held.limit, mix) } { succeeds }
+  claim if fails trap { quickest.ends_in(student, trap) }
+
+  row = try tissues.find_where(held => not climb.is_safe(held, depth, level, mix))
+
+  // Waiting only takes a tissue toward what it breathes, so that's the best that it can do.
+  settled = tissues[row].settled_on(pressure.inhaled(depth, depth, mix))
+  if not climb.is_safe(settled, depth, level, mix) {
+    prove not suits(settled.limit, mix) by {
+      if suits(settled.limit, mix) { climb.is_safe_when_lean(settled, depth, level, mix) }
+    }
+
+    proof quickest.stuck_is_for_good(student, Trap { depth_mm: depth, compartment: row }, 0)
+    fail Trap { depth_mm: depth, compartment: row }
+  }
+
+  row
 }

@@ -61,14 +61,15 @@ pub spec fn is_held_from(student: Snapshot, trap: Trap, from: Seconds) -> Bool {
   }
 }
 
-// Whether the student is held by a row that isn't giving off nitrogen.
+// Whether the student is held by a row that wouldn't be ready even once it had settled.
 pub spec fn is_stuck(student: Snapshot, trap: Trap) -> Bool {
+  inhaled = pressure.inhaled(student.depth, student.depth, student.mix)
   is_held(student, trap)
-    and student.tissues[trap.compartment].nitrogen
-      <= pressure.inhaled(student.depth, student.depth, student.mix)
+    and not is_ready(student, student.tissues[trap.compartment].settled_on(inhaled))
 }
 
-// Waiting only adds nitrogen to such a row, so it never gets ready.
+// Waiting never takes such a row below both what it has and what it breathes, so it never gets
+// ready.
 proof fn stays_stuck(student: Snapshot, trap: Trap, at: Int, later: Int) {
   require 0 <= at <= later, is_stuck(after(student, at), trap)
   decreases later
@@ -78,10 +79,10 @@ proof fn stays_stuck(student: Snapshot, trap: Trap, at: Int, later: Int) {
     stays_stuck(student, trap, at, later - 1)
     before = after(student, later - 1)
     held = before.tissues[trap.compartment]
-    fuller = held.after_second(pressure.inhaled(before.depth, before.depth, before.mix))
+    inhaled = pressure.inhaled(before.depth, before.depth, before.mix)
     climb.less_is_no_worse(
-      fuller,
-      held,
+      held.after_second(inhaled),
+      held.settled_on(min(held.nitrogen, inhaled)),
       before.depth,
       planner.level_above(before.depth),
       before.mix,

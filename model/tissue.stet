@@ -53,6 +53,9 @@ pub fn Tissue.after_second(self, inhaled: Nitrogen) -> Tissue {
   }
 }
 
+// What a long enough stay ends with.
+pub fn Tissue.settled_on(self, inhaled: Nitrogen) -> Tissue { Tissue { ..self, nitrogen: inhaled } }
+
 pub spec fn Tissue.after_stay(self, inhaled: Nitrogen, seconds: Int) -> Tissue {
   claim result.is_same_compartment(self)
   claim result.nitrogen >= min(@nitrogen, inhaled)
