@@ -64,9 +64,10 @@ calls are in ascent.stet, and the laws about several calls are in proved.stet.
 - **The stops.** A student who follows a plan in any of the four ways above reaches the surface, and
   is within every limit at the end of every second, counting the gas absorbed on the way. Waiting at
   any depth never takes a student over a limit.
-- **The countdown.** The time to the surface is that of a student who waits only while the climb to
-  the next level is unsafe. One who asks every second gets a plan each time, with one second less,
-  and surfaces just when the first plan said.
+- **The row at a stop** is in the table, and with a second less it wouldn't be ready for the climb.
+- **The countdown.** The time to the surface is the sum of the stops and of climbing at 9 m a minute.
+  It's that of a student who waits only while the climb to the next level is unsafe. One who asks
+  every second gets a plan each time, with one second less, and surfaces just when the first plan said.
 - **No plan.** Planning always ends. It gives `above_ceiling`, with the true ceiling, exactly when a
   limit is broken. Otherwise there's a plan, unless a surface limit is below the mix's nitrogen at
   3 m. If it gives `trapped`, a student who goes up whenever that's safe gets to that depth and never
@@ -91,9 +92,9 @@ breathed and never past it. They don't show that it gets there at the right rate
 ## What's only tested
 - That the steps match the textbook exponential for each half-time, that climbs are at 9 m a
   minute, and that the ranges of a move are 300 m and 24 hours.
-- That each stop is as short as it can be and names the right compartment, that the stops and climbs
-  add up to the time shown, and that the list of stops counts down as that time does. Plans are
-  compared with a slow, plain search, and so is the row that `trapped` names when several never clear.
+- Which row a stop names when several are ready in the same second, and which one `trapped` names
+  when several never clear. Both are compared with a slow, plain search.
+- That the list of stops counts down as the time does.
 - That a steady climb is still safe if its seconds are rounded down.
 - Which reason, and which row, a refused table or call gives.
 - The calls from C. As with any C library, a freed handle or a false size isn't caught, and running

@@ -370,6 +370,14 @@ export fn Diver.plan(self) -> Plan fails NoPlan {
     }
   }
 
+  // Each stop names a row of the table, and with a second less that row wouldn't be ready to go on.
+  claim if succeeds { planner.are_needed(@tissues, @depth, result.stops, @mix) }
+
+  // The time that's shown is that of the stops that are shown, and of climbing at 9 m a minute.
+  claim if succeeds {
+    result.seconds_to_surface == @depth.ceil_div(150) + result.stops.sum(stop => stop.seconds)
+  }
+
   // The time is that of a student who waits only when the climb to the next level would be unsafe,
   // and there's a stop at the present depth exactly when that's so now.
   claim if succeeds {

@@ -81,6 +81,25 @@ pub proof fn keeps_limit_up_to(
   }
 }
 
+// Whether a tissue that arrives at a stop still couldn't leave it a second before its end.
+pub spec fn needs_all_of(arrived: Tissue, stop: Stop, mix: Mix) -> Bool {
+  depth = stop.depth_mm
+  nearly_done = arrived.after_stay(pressure.inhaled(depth, depth, mix), stop.seconds - 1)
+  not climb.keeps_limit(nearly_done, depth, level_above(depth), mix)
+}
+
+// Whether each stop names a row of the table that needs all of it.
+pub spec fn are_needed(start: [Tissue], from: Depth, stops: [Stop], mix: Mix) -> Bool {
+  decreases stops.size
+
+  stop = stops.last() else return true
+  held = start.get(stop.compartment) else return false
+  earlier = stops[..stops.size - 1]
+  left = after_stops(held, from, earlier, mix)
+  arrived = climb.after(left, depth_after(from, earlier), stop.depth_mm, mix)
+  needs_all_of(arrived, stop, mix) and are_needed(start, from, earlier, mix)
+}
+
 // Whether a limit allows, at the surface, what this mix gives at the last stop.
 pub spec fn suits(limit: Limit, mix: Mix) -> Bool {
   pressure.inhaled(stop_spacing, stop_spacing, mix) <= limit.at(0)
@@ -103,6 +122,11 @@ pub fn plan(start: [Tissue], from: Depth, mix: Mix) -> Plan fails Trap {
     }
   }
 
+  claim if succeeds { are_needed(start, from, result.stops, mix) }
+  claim if succeeds {
+    result.seconds_to_surface == from.ceil_div(climb.speed) + result.stops.sum(stop => stop.seconds)
+  }
+
   claim if succeeds { quickest.surfaces_in(student, result.seconds_to_surface) }
   claim if succeeds {
     begins_with_wait(result.stops, from) == quickest.has_to_wait(student)
@@ -123,6 +147,9 @@ pub fn plan(start: [Tissue], from: Depth, mix: Mix) -> Plan fails Trap {
     }
 
     invariant every row, held in start { tissues[row].limit == held.limit }
+
+    invariant are_needed(start, from, stops, mix)
+    invariant seconds_to_surface == from.ceil_div(climb.speed) + stops.sum(stop => stop.seconds)
 
     // Only the first stop can be between two levels.
     invariant depth % stop_spacing == 0 or depth == from
@@ -233,6 +260,10 @@ fn wait_until_safe(edit tissues: List<Tissue>, depth: Depth, level: Depth, mix: 
     stop.depth_mm == depth and stop.seconds > 0 and every row, held in old tissues {
       tissues[row] == held.after_stay(pressure.inhaled(depth, depth, mix), stop.seconds)
     }
+  }
+
+  claim if succeeds and result is some(stop) {
+    stop.compartment < tissues.size and needs_all_of((old tissues)[stop.compartment], stop, mix)
   }
 
   claim if succeeds { (result is not none) == quickest.has_to_wait(student) }
