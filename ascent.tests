@@ -167,6 +167,15 @@ test "the ranges and the speed are those that README.md gives" {
   expect ascent_mm_per_second * minute == 9000
 }
 
+test "the exported bounds of a table are the last values that are accepted" {
+  most = row_of(max_half_time_seconds, max_surface_limit_mbar, max_limit_mbar_per_metre)
+  expect Diver.new([most]) succeeds
+  expect Diver.new([Compartment { ..most, surface_limit_mbar: max_surface_limit_mbar + 1 }]) fails _
+  expect Diver.new([
+    Compartment { ..most, limit_mbar_per_metre: max_limit_mbar_per_metre + 1 },
+  ]) fails _
+}
+
 test "a bad table is refused, with its first bad row" {
   bad = Compartment { ..classroom[0], half_time_seconds: each(0, -1, max_half_time_seconds + 1) }
   expect Diver.new([]) fails :empty

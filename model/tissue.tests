@@ -21,6 +21,13 @@ test "every half-time has a rate, and a longer one is slower" {
   for half_time in 2..=max_half_time { expect rate_for(half_time) < rate_for(half_time - 1) }
 }
 
+test "every half-time's rate leaves half of a gap after that many seconds" {
+  for half_time in 1..=max_half_time {
+    kept = 1.0 - F64(rate_for(half_time)) / F64(whole)
+    expect (kept.powi(half_time) - 0.5).abs() < 1e-9
+  }
+}
+
 test "a tissue settles on exactly what it breathes" {
   inhaled = each(0, 790, 31_000) * picobars_per_millibar
   expect after(Tissue.new(60, roomy), inhaled, 60 * 45).nitrogen == inhaled
