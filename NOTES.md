@@ -7,6 +7,14 @@
 - **Does the simulator need less than a second?** SPEC.md speaks of playing second by second, so
   time is in whole seconds. A simulator with faster frames reports once in each simulated second.
 - **Can a mix hold helium?** SPEC.md only tracks nitrogen, so the rest of a mix counts as oxygen.
+- **Should a plan stop shallower than 3 m when it has to?** On air, a surface limit from 1000 to 1026
+  mbar is accepted, but can give `trapped` at 3 m, though a stop at 1.5 m would get the student out.
+  The alternatives are a last stop between levels, or refusing such a table.
+- **Is a second to spare wanted?** Every climb has one, so that a simulator's own rounding can't
+  break a limit. It adds a few seconds to most trips with stops, and can add minutes or a trap where
+  a limit is close to the water's pressure. Without it, only the library's own climbs would be safe.
+- **Should planning have a limit?** It has none, and nothing interrupts it. A class's dives take
+  milliseconds, but the most extreme one blocks the simulator for about 20 s.
 
 ## What must always hold
 1. If I follow the stops exactly, I never go over any compartment's limit, even with the gas that I

@@ -45,15 +45,17 @@ There are four ways to follow a plan. After anything else, even a longer stop, a
   to spare: each of its depths has to be allowed a second before the student gets there, too.
 - **Rounding.** Ceilings go to the next deeper millimetre, and loadings up to the next microbar.
 - **A missed stop** counts once the student is above the ceiling. `plan` then fails with
-  `above_ceiling`, which says how deep to go, and gives stops again once every limit is met. Nitrogen
-  is tracked throughout, and `breach` keeps its record for good.
-- **No way up.** If waiting at a stop can never make the next climb safe, `plan` fails with `trapped`.
-  That takes a surface limit below the mix's nitrogen at 3 m, which is 1027 mbar for air.
+  `above_ceiling`, which says how deep to go, and plans again once every limit is met. Nitrogen is
+  tracked throughout, and `breach` keeps its record for good.
+- **A trap.** If waiting at a stop can never make the next climb safe, `plan` fails with `trapped`.
+  That takes a surface limit below the mix's nitrogen at 3 m, which is 1027 mbar for air. A leaner
+  mix, or a stop between two levels, may still get the student up.
 - **Ranges.** Depths go to 300 m, and half-times and single changes of depth to 24 hours. A change of
   depth takes at least a second. A stay can be of any length.
 
-Planning takes time in proportion to the stops. With 16 compartments, that's about 2 ms for four
-hours of them. Saturation at 300 m took 1 s, and 16 s with the slowest half-times and tight limits.
+Planning takes time in proportion to the length of the stops, or of the waits on the way to a trap.
+With 16 compartments, that's about 2 ms for four hours of them. Saturation at 300 m took 1 s, and
+about 20 s with the slowest half-times and tight limits.
 
 ## What's proved
 These hold for every table and dive, in the model's own steps of one second. The claims on single
@@ -70,8 +72,8 @@ calls are in ascent.stet, and the laws about several calls are in proved.stet.
   every second gets a plan each time, with one second less, and surfaces just when the first plan said.
 - **No plan.** Planning always ends. It gives `above_ceiling`, with the true ceiling, exactly when a
   limit is broken. Otherwise there's a plan, unless a surface limit is below the mix's nitrogen at
-  3 m. If it gives `trapped`, a student who goes up whenever that's safe gets to that depth and never
-  leaves it, and from some time on the row that's named is never ready for the climb.
+  3 m. If it gives `trapped`, a student who climbs to the next level whenever that's safe gets to
+  that depth and never leaves it, and from some time on the row that's named is never ready.
 - **Fast-forwarding.** One long move, stay or ascent gives exactly the loading and the record of
   playing it second by second.
 - **The record.** `breach` counts every second that ends over a limit, and no other, even in the
@@ -90,13 +92,17 @@ above, that a move is steady to the millimetre, and that each second takes nitro
 breathed and never past it. They don't show that it gets there at the right rate.
 
 ## What's only tested
-- That the steps match the textbook exponential for each half-time, that climbs are at 9 m a
-  minute, and that the ranges of a move are 300 m and 24 hours.
+- That each half-time has the textbook exponential's rate. A change of depth is compared with the
+  textbook for half-times of 5 to 80 minutes. Each second uses its mean pressure, so a half-time of a
+  few seconds can be off by about a millibar on an ordinary dive.
+- That the exported speed and ranges are the ones given above.
 - Which row a stop names when several are ready in the same second, and which one `trapped` names
   when several never clear. Both are compared with a slow, plain search.
 - That the list of stops counts down as the time does.
 - That a steady climb is still safe if its seconds are rounded down.
+- That a trap is reported without a long rehearsal.
 - Which reason, and which row, a refused table or call gives.
+- That `breach` hands over the record's worst depth and row unaltered.
 - The calls from C. As with any C library, a freed handle or a false size isn't caught, and running
   out of memory aborts.
 

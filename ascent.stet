@@ -90,9 +90,9 @@ pub data Breach {
 
 // Why no stops can be promised to keep the student within every limit.
 pub type NoPlan =
-  // A limit is broken right now. There's a plan again once the student is at or below the ceiling.
+  // A limit is broken right now. Ask again once the student is at or below the ceiling.
   | above_ceiling(Ceiling)
-  // The mix has too much nitrogen for the instructor's limits.
+  // The mix has too much nitrogen for the instructor's limits, with stops this far apart.
   | trapped(Trap)
 
 // One student. Keep the same Diver from one dive to the next, so that its nitrogen carries over.

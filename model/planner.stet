@@ -28,10 +28,10 @@ pub data Plan {
   seconds_to_surface: Int,
 }
 
-// A level that can't be left on this mix, however long the student waits there.
+// A stop from which the climb to the next level is never safe on this mix, however long the wait.
 pub data Trap {
   depth_mm: Depth,
-  // A row that would be over its limit on the way to the next level.
+  // A row that would never be ready for that climb.
   compartment: Size,
 }
 
