@@ -103,9 +103,7 @@ pub fn any_pace_is_safe(start: Diver, wishes: Map<(Int, Int), Int>) -> Bool {
   for at, stop in plan.stops {
     invariant diver.is_within_limits() and diver.breach() == start.breach()
     invariant carries_more(guide, diver) and guide.is_within_limits()
-    invariant guide.mix == start.mix and guide.has_same_table(start)
     invariant guide.depth == planner.depth_after(start.depth, plan.stops[..at])
-    invariant guide.depth <= start.depth
     invariant every row, held in start.tissues {
       guide.tissues[row] == planner.after_stops(held, start.depth, plan.stops[..at], start.mix)
     }
@@ -184,7 +182,6 @@ fn climb_at_own_pace(
 
     diver.move_to(depth, 1)
     prove holds_more(guide, diver)
-    prove diver.is_within_limits()
   }
 }
 

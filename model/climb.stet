@@ -87,6 +87,7 @@ pub fn is_safe(start: Tissue, from: Depth, to: Depth, mix: Mix) -> Bool {
 
   var held = start, depth = from
   while depth > to {
+    // The seconds so far were safe, so the answer is that for the rest of the climb.
     invariant keeps_limit(start, from, to, mix) == keeps_limit(held, depth, to, mix)
 
     next = one_second_up(depth, to)

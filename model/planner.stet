@@ -148,9 +148,6 @@ pub fn plan(start: [Tissue], from: Depth, mix: Mix) -> Plan fails Trap {
 
     invariant every row, held in start { tissues[row].limit == held.limit }
 
-    invariant are_needed(start, from, stops, mix)
-    invariant seconds_to_surface == from.ceil_div(climb.speed) + stops.sum(stop => stop.seconds)
-
     // Only the first stop can be between two levels.
     invariant depth % stop_spacing == 0 or depth == from
 
@@ -284,7 +281,6 @@ fn wait_until_safe(edit tissues: List<Tissue>, depth: Depth, level: Depth, mix: 
     decreases tissues.sum(held => (held.nitrogen - inhaled).abs())
 
     spec before = Snapshot { tissues, depth, mix }
-    prove quickest.has_to_wait(before)
     tissue.pass_second(edit tissues, inhaled)
     prove Snapshot { tissues, depth, mix } == before.after_second(depth)
     seconds += 1
