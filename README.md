@@ -30,8 +30,8 @@ There are four ways to follow a plan. After anything else, even a longer stop, a
 - Call `ascend_to` and `stay` for each stop, and then `ascend_to(0)`.
 - Animate that, with `move_to(next_ascent_depth_mm(), 1)` for each second of a climb. It lands on
   every stop. For any other target, use the deeper of the target and `next_ascent_depth_mm()`.
-- Make the same stops, and work out each climb's depths yourself. Never rise more than 150 mm in a
-  second, and take the climb's height divided by that, rounded up, in seconds.
+- Make the same stops, and work out each climb's depths yourself. Never sink, or rise more than
+  150 mm in a second, and take the climb's height divided by that, rounded up, in seconds.
 - Ask for a plan every second, and it counts down. Wait a second if its first stop is at the present
   depth, and otherwise go up for a second.
 

@@ -356,8 +356,8 @@ export fn Diver.depth_mm(self) -> Int { @depth }
 
 // The stops from here to the surface, on the present mix. To follow them, call Diver.ascend_to and
 // Diver.stay for each, and then Diver.ascend_to with 0. A climb may be made with Diver.move_to
-// instead, if it takes as long and is never faster than ascent_mm_per_second. After doing anything
-// else, even staying longer, ask again.
+// instead, if it takes as long, never sinks and is never faster than ascent_mm_per_second. After
+// doing anything else, even staying longer, ask again.
 export fn Diver.plan(self) -> Plan fails NoPlan {
   claim if succeeds {
     @is_within_limits()
