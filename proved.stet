@@ -89,9 +89,8 @@ fn animate_stay(edit diver: Diver, seconds: Int) {
 }
 
 // So it is for a simulator that works out its own depths. It may pace each climb as it likes, if
-// the student never rises more than 150 mm in a second, and arrives when a climb at that speed
-// would. `wishes` has the depth that it would like, by the stop that's ahead and the seconds that
-// are left.
+// the student rises 0 to 150 mm in each second, and arrives when a climb at full speed would.
+// `wishes` has the depth that it would like, by the stop that's ahead and the seconds left.
 pub fn any_pace_is_safe(start: Diver, wishes: Map<(Int, Int), Int>) -> Bool {
   claim succeeds and result
   claim terminates
