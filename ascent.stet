@@ -133,6 +133,14 @@ export fn Diver.new(compartments: [Compartment]) -> Diver fails BadTable {
   Diver { tissues }
 }
 
+// A second student with the same table, nitrogen, depth, mix and record. The two share nothing, and
+// each has to be freed, in either order.
+export fn Diver.copy(self) -> Diver {
+  claim result == self
+
+  self
+}
+
 // Sets the nitrogen in the tank, from 0 to 1000 parts per thousand. It's breathed from now on,
 // except at the surface, where the student breathes air.
 export fn Diver.set_mix(edit self, nitrogen_per_mille: Int) fails BadInput {

@@ -431,3 +431,18 @@ test "a trap names the row that never clears, and not an earlier one that fills 
   diver.stay(100 * hour)
   expect diver.plan() fails :trapped(Trap { depth_mm: 3000, compartment: 0 })
 }
+
+test "a copy has the same table, nitrogen, depth, mix and record, and then goes its own way" {
+  var diver = at_wreck(25 * minute)
+  diver.set_mix(680)
+  diver.ascend_to(500)
+  recorded = diver.breach()
+  held = diver.microbars(0)
+
+  var other = diver.copy()
+  expect other == diver and recorded is not none
+
+  other.ascend_to(0)
+  expect other.breach() != recorded and other.microbars(0) != held
+  expect diver.breach() == recorded and diver.microbars(0) == held and diver.depth_mm() == 500
+}

@@ -186,6 +186,41 @@ static void test_largest_dive(void) {
   ascent_drop_Diver(&diver);
 }
 
+static const ascent_Compartment lookout[ROWS] = {
+  {.half_time_seconds = 300, .surface_limit_mbar = 2900, .limit_mbar_per_metre = 180},
+  {.half_time_seconds = 1200, .surface_limit_mbar = 1900, .limit_mbar_per_metre = 140},
+  {.half_time_seconds = 4800, .surface_limit_mbar = 1500, .limit_mbar_per_metre = 115},
+};
+
+static ascent_Diver at_30_metres(void) {
+  ascent_Diver diver = new_diver(lookout, ROWS);
+  MUST(ascent_Diver_move_to(&diver, 30000, 90));
+  return diver;
+}
+
+static void check_one_stop(const ascent_Diver *diver, int64_t seconds, int64_t row) {
+  ascent_Plan plan = plan_for(diver);
+  CHECK(plan.stops.size == 1);
+  ascent_Stop stop = plan.stops.data[0];
+  CHECK(stop.depth_mm == 3000 && stop.seconds == seconds && stop.compartment == row);
+  ascent_drop_Plan(&plan);
+}
+
+static void test_copy(void) {
+  ascent_Diver original = at_30_metres(), lingerer, spare;
+  ascent_Diver_copy(&original, &lingerer);
+  MUST(ascent_Diver_stay(&lingerer, 1200));
+  check_one_stop(&lingerer, 188, 1);
+
+  // One copy is freed before the original, and one after it.
+  ascent_Diver_copy(&original, &spare);
+  ascent_drop_Diver(&spare);
+  CHECK(follow_plan(&original) == 0);
+  ascent_drop_Diver(&original);
+  check_one_stop(&lingerer, 188, 1);
+  ascent_drop_Diver(&lingerer);
+}
+
 int main(void) {
   test_fast_forward();
   test_bad_input_does_not_abort();
@@ -193,5 +228,6 @@ int main(void) {
   test_missed_stop();
   test_trap();
   test_largest_dive();
+  test_copy();
   puts("The C tests passed.");
 }
