@@ -23,6 +23,7 @@ what it prints. It checks every answer, so start from there. `out/ascent.h` desc
 | `ceiling()` | The shallowest allowed depth, and the compartment that sets it |
 | `plan()` | The stops, each with its compartment, and the time to the surface. Free it with `ascent_drop_Plan` |
 | `ascend_to(depth_mm)` | Goes up at the speed that plans assume. `next_ascent_depth_mm()` gives each second's depth, for animation |
+| `time_left(allowance_seconds)` | How long the student may stay here before the stops add up to more than that |
 | `copy(&result)` | A second student who starts out the same, record and all, for any what-if. Free both, in either order |
 | `breach()` | The time spent over a limit, and the worst moment |
 | `depth_mm()`, `loading(row)` | The depth, and one compartment's nitrogen and limit, for graphs |

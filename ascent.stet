@@ -12,6 +12,7 @@ import ./model/planner { Plan, Trap }
 import ./model/pressure { Depth, Mix, Move, MoveSeconds }
 import ./model/quickest
 import ./model/snapshot { Snapshot }
+import ./model/time_left { Allowance, TimeLeft }
 import ./model/tissue { HalfTime, Tissue }
 import ./model/watcher { Sighting, Watcher }
 
@@ -22,6 +23,9 @@ export const max_limit_mbar_per_metre = limit.max_slope
 
 // The longest that one change of depth can take. A stay can be of any length.
 export const max_move_seconds = pressure.max_move_seconds
+
+// The most seconds of stops that Diver.time_left can allow.
+export const max_allowance_seconds = time_left.max_allowance
 
 // How fast a plan's climbs go up. Each takes its height divided by this, rounded up, in seconds.
 export const ascent_mm_per_second = climb.speed
@@ -94,6 +98,13 @@ pub type NoPlan =
   | above_ceiling(Ceiling)
   // The mix has too much nitrogen for the instructor's limits, with stops this far apart.
   | trapped(Trap)
+
+// Why Diver.time_left has no answer.
+pub type TimeLeftRefusal =
+  // It's out of range.
+  | allowance
+  // There's no plan now, for the reason that Diver.plan gives.
+  | no_plan(NoPlan)
 
 // One student. Keep the same Diver from one dive to the next, so that its nitrogen carries over.
 pub type Diver {
@@ -411,6 +422,15 @@ export fn Diver.plan(self) -> Plan fails NoPlan {
 
   if not @is_within_limits() { fail :above_ceiling(@ceiling()) }
   planner.plan(@tissues, @depth, @mix) catch trap { fail :trapped(trap) }
+}
+
+// How long the student may stay at the present depth, breathing as now, and still have a plan whose
+// stops add up to no more than the allowance. That's from 0 to max_allowance_seconds. Climbing
+// isn't counted, so 0 gives the no-stop time.
+export fn Diver.time_left(self, allowance_seconds: Int) -> TimeLeft fails TimeLeftRefusal {
+  allowance = Allowance.of(allowance_seconds) else fail :allowance
+  if not @is_within_limits() { fail :no_plan(:above_ceiling(@ceiling())) }
+  time_left.find(@tissues, @depth, @mix, allowance) catch trap { fail :no_plan(:trapped(trap)) }
 }
 
 // None if the student has never been over a limit. Nothing clears it, not even a surface break.

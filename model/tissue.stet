@@ -63,6 +63,12 @@ pub spec fn Tissue.after_stay(self, inhaled: Nitrogen, seconds: Int) -> Tissue {
   if seconds <= 0 { self } else { @after_stay(inhaled, seconds - 1).after_second(inhaled) }
 }
 
+pub fn Tissue.after_seconds(self, inhaled: Nitrogen, seconds: Int) -> Tissue {
+  var held = self
+  for _ in 0..seconds { held = held.after_second(inhaled) }
+  held
+}
+
 // A settled tissue stays as it is.
 pub proof fn stays_settled(start: Tissue, inhaled: Nitrogen, settled_at: Int, seconds: Int) {
   require 0 <= settled_at <= seconds, start.after_stay(inhaled, settled_at).nitrogen == inhaled

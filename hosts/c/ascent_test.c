@@ -1,6 +1,7 @@
 // Calls the built library as a simulator would. All of the numbers are invented.
 #include <stdio.h>
 #include <stdlib.h>
+#include <time.h>
 
 #include "ascent.h"
 
@@ -221,6 +222,65 @@ static void test_copy(void) {
   ascent_drop_Diver(&lingerer);
 }
 
+static bool is_countdown(ascent_TimeLeftOrTimeLeftRefusal answer, int64_t seconds, int64_t row) {
+  return answer.kind == ascent_TimeLeftOrTimeLeftRefusal_ok && answer.ok.kind == ascent_TimeLeft_countdown &&
+         answer.ok.countdown.seconds == seconds && answer.ok.countdown.compartment == row;
+}
+
+static void test_time_left(void) {
+  ascent_Diver diver = at_30_metres();
+  CHECK(is_countdown(ascent_Diver_time_left(&diver, 0), 1039, 1));
+
+  MUST(ascent_Diver_stay(&diver, 1200));
+  CHECK(is_countdown(ascent_Diver_time_left(&diver, 600), 508, 1));
+  ascent_TimeLeftOrTimeLeftRefusal answer = ascent_Diver_time_left(&diver, 0);
+  CHECK(answer.kind == ascent_TimeLeftOrTimeLeftRefusal_ok);
+  CHECK(answer.ok.kind == ascent_TimeLeft_already_over && answer.ok.already_over == 1);
+
+  MUST(ascent_Diver_stay(&diver, 600));
+  MUST(ascent_Diver_ascend_to(&diver, 0));
+  answer = ascent_Diver_time_left(&diver, 0);
+  CHECK(answer.kind == ascent_TimeLeftOrTimeLeftRefusal_failed && answer.failed.kind == ascent_TimeLeftRefusal_no_plan);
+  ascent_NoPlan reason = answer.failed.no_plan;
+  CHECK(reason.kind == ascent_NoPlan_above_ceiling && reason.above_ceiling.depth_mm == 2863);
+
+  answer = ascent_Diver_time_left(&diver, INT64_MAX);
+  CHECK(answer.kind == ascent_TimeLeftOrTimeLeftRefusal_failed && answer.failed.kind == ascent_TimeLeftRefusal_allowance);
+  ascent_drop_Diver(&diver);
+}
+
+// Half-times from 5 minutes to a day. The slowest row barely clears 3 m on air, so a little more
+// nitrogen in it adds days of stops.
+static ascent_Diver with_sixteen_rows(void) {
+  ascent_Compartment table[16];
+  int64_t half_time = 5 * MINUTE;
+  for (int row = 0; row < 16; row++, half_time = half_time * 1458 / 1000) {
+    table[row] = (ascent_Compartment){
+      .half_time_seconds = half_time,
+      .surface_limit_mbar = 3000 - 131 * row,
+      .limit_mbar_per_metre = 175 - 5 * row,
+    };
+  }
+  return new_diver(table, 16);
+}
+
+// This goes by the processor's time, so that a busy machine doesn't fail it.
+static bool is_live(clock_t began, int questions) { return (clock() - began) / questions < CLOCKS_PER_SEC / 10; }
+
+// At these depths the slowest row sets the time left.
+static void test_time_left_is_quick(void) {
+  clock_t began = clock();
+  for (int metres = 7; metres <= 16; metres++) {
+    ascent_Diver diver = with_sixteen_rows();
+    MUST(ascent_Diver_move_to(&diver, metres * 1000, MINUTE));
+    ascent_TimeLeftOrTimeLeftRefusal answer = ascent_Diver_time_left(&diver, HOUR);
+    CHECK(answer.kind == ascent_TimeLeftOrTimeLeftRefusal_ok && answer.ok.kind == ascent_TimeLeft_countdown);
+    CHECK(answer.ok.countdown.compartment == 15);
+    ascent_drop_Diver(&diver);
+  }
+  CHECK(is_live(began, 10));
+}
+
 int main(void) {
   test_fast_forward();
   test_bad_input_does_not_abort();
@@ -229,5 +289,7 @@ int main(void) {
   test_trap();
   test_largest_dive();
   test_copy();
+  test_time_left();
+  test_time_left_is_quick();
   puts("The C tests passed.");
 }

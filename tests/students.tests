@@ -1,0 +1,47 @@
+// Students for the tests of looking ahead. All of the numbers are invented.
+
+import ../ascent { Compartment, Diver }
+
+pub const day = 86_400
+
+// Each row is a half-time in seconds, a surface limit in mbar, and mbar for each metre.
+pub const lookout: [(Int, Int, Int); 3] = [(300, 2900, 180), (1200, 1900, 140), (4800, 1500, 115)]
+
+pub fn diver_with(rows: [(Int, Int, Int)]) -> Diver {
+  Diver.new(rows.map(row => Compartment {
+    half_time_seconds: row.0,
+    surface_limit_mbar: row.1,
+    limit_mbar_per_metre: row.2,
+  }))
+}
+
+pub fn descended(rows: [(Int, Int, Int)], depth: Int, seconds: Int, mix: Int = 790) -> Diver {
+  var diver = diver_with(rows)
+  diver.set_mix(mix)
+  diver.move_to(depth, seconds)
+  diver
+}
+
+// Short half-times let a plain search go on until every row has settled.
+type HalfTime = Int where 1 <= it <= 90
+type SurfaceLimit = Int where 1000 <= it <= 2500
+type Slope = Int where 100 <= it <= 200
+pub data Row { half_time: HalfTime, at_surface: SurfaceLimit, slope: Slope }
+pub type Rows = List<Row> where 1 <= it.size <= 4
+
+type Depth = Int where 0 <= it <= 50_000
+type Seconds = Int where 1 <= it <= 120
+type Oxygen = Int where 0 <= it <= 1000
+pub data Visit { depth: Depth, travel: Seconds, stay: Seconds, oxygen: Oxygen }
+pub type Visits = List<Visit> where it.size <= 3
+
+pub fn dive(rows: Rows, visits: Visits) -> Diver {
+  var diver = diver_with(rows.map(row => (Int(row.half_time), Int(row.at_surface), Int(row.slope))))
+  for visit in visits {
+    diver.set_mix(1000 - visit.oxygen)
+    diver.move_to(visit.depth, visit.travel)
+    diver.stay(visit.stay)
+  }
+
+  diver
+}
