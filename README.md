@@ -24,6 +24,7 @@ what it prints. It checks every answer, so start from there. `out/ascent.h` desc
 | `plan()` | The stops, each with its compartment, and the time to the surface. Free it with `ascent_drop_Plan` |
 | `ascend_to(depth_mm)` | Goes up at the speed that plans assume. `next_ascent_depth_mm()` gives each second's depth, for animation |
 | `time_left(allowance_seconds)` | How long the student may stay here before the stops add up to more than that |
+| `break_needed(depth_mm, descent_seconds, stay_seconds)` | How long a student at the surface has to wait for that dive to need no stops |
 | `copy(&result)` | A second student who starts out the same, record and all, for any what-if. Free both, in either order |
 | `breach()` | The time spent over a limit, and the worst moment |
 | `depth_mm()`, `loading(row)` | The depth, and one compartment's nitrogen and limit, for graphs |

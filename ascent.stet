@@ -8,6 +8,7 @@ must only panic explicitly
 
 import ./model/climb
 import ./model/limit { Limit, Slope, SurfaceLimit }
+import ./model/next_dive { BreakNeeded, NextDive, StaySeconds }
 import ./model/planner { Plan, Trap }
 import ./model/pressure { Depth, Mix, Move, MoveSeconds }
 import ./model/quickest
@@ -26,6 +27,9 @@ export const max_move_seconds = pressure.max_move_seconds
 
 // The most seconds of stops that Diver.time_left can allow.
 export const max_allowance_seconds = time_left.max_allowance
+
+// The longest stay that Diver.break_needed can be asked about.
+export const max_next_stay_seconds = next_dive.max_stay_seconds
 
 // How fast a plan's climbs go up. Each takes its height divided by this, rounded up, in seconds.
 export const ascent_mm_per_second = climb.speed
@@ -105,6 +109,10 @@ pub type TimeLeftRefusal =
   | allowance
   // There's no plan now, for the reason that Diver.plan gives.
   | no_plan(NoPlan)
+
+// Why Diver.break_needed has no answer: the first of its numbers that's out of range, or else that
+// the student isn't at the surface.
+pub type BreakRefusal = depth | descent | stay | under_water
 
 // One student. Keep the same Diver from one dive to the next, so that its nitrogen carries over.
 pub type Diver {
@@ -431,6 +439,23 @@ export fn Diver.time_left(self, allowance_seconds: Int) -> TimeLeft fails TimeLe
   allowance = Allowance.of(allowance_seconds) else fail :allowance
   if not @is_within_limits() { fail :no_plan(:above_ceiling(@ceiling())) }
   time_left.find(@tissues, @depth, @mix, allowance) catch trap { fail :no_plan(:trapped(trap)) }
+}
+
+// How long a student at the surface has to wait for the next dive to need no stops. That dive goes
+// to a depth from 1 to max_depth_mm, in a steady descent of 1 to max_move_seconds, and stays for 0
+// to max_next_stay_seconds. It's on the mix that's now in the tank, and the break is on air.
+export fn Diver.break_needed(
+  self,
+  depth_mm: Int,
+  descent_seconds: Int,
+  stay_seconds: Int,
+) -> BreakNeeded fails BreakRefusal {
+  if not 1 <= depth_mm <= max_depth_mm { fail :depth }
+  descent = MoveSeconds.of(descent_seconds) else fail :descent
+  stay = StaySeconds.of(stay_seconds) else fail :stay
+  if @depth > 0 { fail :under_water }
+
+  NextDive { depth: depth_mm, descent, stay, mix: @mix }.break_needed(@tissues)
 }
 
 // None if the student has never been over a limit. Nothing clears it, not even a surface break.

@@ -31,7 +31,7 @@ pub type Rows = List<Row> where 1 <= it.size <= 4
 
 type Depth = Int where 0 <= it <= 50_000
 type Seconds = Int where 1 <= it <= 120
-type Oxygen = Int where 0 <= it <= 1000
+pub type Oxygen = Int where 0 <= it <= 1000
 pub data Visit { depth: Depth, travel: Seconds, stay: Seconds, oxygen: Oxygen }
 pub type Visits = List<Visit> where it.size <= 3
 

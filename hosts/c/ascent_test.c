@@ -281,6 +281,51 @@ static void test_time_left_is_quick(void) {
   CHECK(is_live(began, 10));
 }
 
+static ascent_BreakNeeded break_for(const ascent_Diver *diver, int64_t depth, int64_t descent, int64_t stay) {
+  ascent_BreakNeededOrBreakRefusal answer = ascent_Diver_break_needed(diver, depth, descent, stay);
+  CHECK(answer.kind == ascent_BreakNeededOrBreakRefusal_ok);
+  return answer.ok;
+}
+
+static bool has_no_break(ascent_BreakNeededOrBreakRefusal answer, ascent_BreakRefusal reason) {
+  return answer.kind == ascent_BreakNeededOrBreakRefusal_failed && answer.failed == reason;
+}
+
+static void test_break_needed(void) {
+  ascent_Diver diver = at_30_metres();
+  CHECK(has_no_break(ascent_Diver_break_needed(&diver, INT64_MIN, 60, 600), ascent_BreakRefusal_depth));
+  CHECK(has_no_break(ascent_Diver_break_needed(&diver, 18000, INT64_MAX, 600), ascent_BreakRefusal_descent));
+  CHECK(has_no_break(ascent_Diver_break_needed(&diver, 18000, 60, INT64_MAX), ascent_BreakRefusal_stay));
+  CHECK(has_no_break(ascent_Diver_break_needed(&diver, 18000, 60, 600), ascent_BreakRefusal_under_water));
+
+  MUST(ascent_Diver_stay(&diver, 600));
+  MUST(ascent_Diver_ascend_to(&diver, 0));
+  ascent_BreakNeeded needed = break_for(&diver, 18000, 60, 1800);
+  CHECK(needed.kind == ascent_BreakNeeded_wait && needed.wait.seconds == 414);
+  CHECK(needed.wait.compartment.is_some && needed.wait.compartment.value == 1);
+
+  needed = break_for(&diver, 18000, 60, 3600);
+  CHECK(needed.kind == ascent_BreakNeeded_needs_stops_when_rested && needed.needs_stops_when_rested == 1);
+  ascent_drop_Diver(&diver);
+}
+
+// This student is far over the limits, and needs days at the surface.
+static void test_break_needed_is_quick(void) {
+  ascent_Diver diver = with_sixteen_rows();
+  MUST(ascent_Diver_move_to(&diver, 60000, MINUTE));
+  MUST(ascent_Diver_stay(&diver, 24 * HOUR));
+  MUST(ascent_Diver_ascend_to(&diver, 0));
+
+  const int64_t dives[][2] = {{60000, 0}, {30000, 10 * MINUTE}, {12000, HOUR}, {3000, 24 * HOUR}};
+  clock_t began = clock();
+  for (int i = 0; i < 4; i++) {
+    ascent_BreakNeeded needed = break_for(&diver, dives[i][0], MINUTE, dives[i][1]);
+    CHECK(needed.kind == ascent_BreakNeeded_wait && needed.wait.seconds > 48 * HOUR);
+  }
+  CHECK(is_live(began, 4));
+  ascent_drop_Diver(&diver);
+}
+
 int main(void) {
   test_fast_forward();
   test_bad_input_does_not_abort();
@@ -291,5 +336,7 @@ int main(void) {
   test_copy();
   test_time_left();
   test_time_left_is_quick();
+  test_break_needed();
+  test_break_needed_is_quick();
   puts("The C tests passed.");
 }
