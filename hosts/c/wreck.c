@@ -5,7 +5,7 @@
 
 #include "ascent.h"
 
-enum { MINUTE = 60, WRECK_MM = 40000 };
+enum { MINUTE = 60, WRECK_MM = 40000, DESCENT = 2 * MINUTE };
 
 static const ascent_Compartment table[] = {
   {.half_time_seconds = 5 * MINUTE, .surface_limit_mbar = 2600, .limit_mbar_per_metre = 160},
@@ -42,8 +42,46 @@ static ascent_Plan plan_for(const ascent_Diver *student) {
                                                             : "This mix can't clear a stop.");
 }
 
+static void show_no_stop_time(const ascent_Diver *student) {
+  ascent_TimeLeftOrTimeLeftRefusal answer = ascent_Diver_time_left(student, 0);
+  if (answer.kind != ascent_TimeLeftOrTimeLeftRefusal_ok) give_up("There's no plan from here.");
+
+  switch (answer.ok.kind) {
+    case ascent_TimeLeft_countdown:
+      printf("  On reaching the wreck, the no-stop time is ");
+      print_time(answer.ok.countdown.seconds);
+      printf(", set by the %" PRId64 "-minute tissue.\n", half_time_minutes(answer.ok.countdown.compartment));
+      break;
+    case ascent_TimeLeft_day_or_more:
+      puts("  On reaching the wreck, the no-stop time is a day or more.");
+      break;
+    case ascent_TimeLeft_already_over:
+      printf("  On reaching the wreck, the %" PRId64 "-minute tissue already needs a stop.\n",
+             half_time_minutes(answer.ok.already_over));
+      break;
+  }
+}
+
+static void show_break_needed(const ascent_Diver *student, int minutes) {
+  ascent_BreakNeededOrBreakRefusal answer = ascent_Diver_break_needed(student, WRECK_MM, DESCENT, minutes * MINUTE);
+  if (answer.kind != ascent_BreakNeededOrBreakRefusal_ok) give_up("The library refused the next dive.");
+
+  printf("  Another %2d min at the wreck ", minutes);
+  if (answer.ok.kind == ascent_BreakNeeded_needs_stops_when_rested) {
+    printf("needs stops even when rested, for the %" PRId64 "-minute tissue.\n",
+           half_time_minutes(answer.ok.needs_stops_when_rested));
+  } else if (answer.ok.wait.compartment.is_some) {
+    printf("has no stops after a break of ");
+    print_time(answer.ok.wait.seconds);
+    printf(", for the %" PRId64 "-minute tissue.\n", half_time_minutes(answer.ok.wait.compartment.value));
+  } else {
+    puts("has no stops, and needs no break.");
+  }
+}
+
 static void linger_at_wreck(ascent_Diver *student) {
-  must(ascent_Diver_move_to(student, WRECK_MM, 2 * MINUTE));
+  must(ascent_Diver_move_to(student, WRECK_MM, DESCENT));
+  show_no_stop_time(student);
   for (int minutes = 5; minutes <= 25; minutes += 5) {
     must(ascent_Diver_stay(student, 5 * MINUTE));
     ascent_Ceiling ceiling = ascent_Diver_ceiling(student);
@@ -97,6 +135,10 @@ int main(void) {
   linger_at_wreck(&student);
   follow_the_stops(&student);
   debrief(&student);
+
+  puts("Between the dives, looking ahead:");
+  show_break_needed(&student, 7);
+  show_break_needed(&student, 25);
 
   // It's the same Diver, so the first dive's nitrogen comes along.
   puts("The same dive after an hour at the surface, but skipping the stops:");

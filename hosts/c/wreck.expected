@@ -1,4 +1,5 @@
 First dive, to a wreck at 40 m, on air:
+  On reaching the wreck, the no-stop time is  7:08, set by the 5-minute tissue.
   After  5 min, the trip back takes  4:27.
   After 10 min, the trip back takes  5:15, and the 5-minute tissue sets a ceiling of 4.2 m.
   After 15 min, the trip back takes 12:04, and the 5-minute tissue sets a ceiling of 6.3 m.
@@ -7,7 +8,11 @@ First dive, to a wreck at 40 m, on air:
   Stop at  6.0 m for  8:27, for the 20-minute tissue.
   Stop at  3.0 m for 10:17, for the 20-minute tissue.
   Surfaced, and was never over a limit.
+Between the dives, looking ahead:
+  Another  7 min at the wreck has no stops after a break of 38:32, for the 80-minute tissue.
+  Another 25 min at the wreck needs stops even when rested, for the 5-minute tissue.
 The same dive after an hour at the surface, but skipping the stops:
+  On reaching the wreck, the no-stop time is  7:08, set by the 5-minute tissue.
   After  5 min, the trip back takes  4:27.
   After 10 min, the trip back takes  5:59, and the 5-minute tissue sets a ceiling of 4.2 m.
   After 15 min, the trip back takes 29:03, and the 5-minute tissue sets a ceiling of 6.3 m.
