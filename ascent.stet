@@ -7,6 +7,7 @@
 must only panic explicitly
 
 import ./model/climb
+import ./model/fitting
 import ./model/limit { Limit, Slope, SurfaceLimit }
 import ./model/next_dive { BreakNeeded, NextDive, StaySeconds }
 import ./model/planner { Plan, Trap }
@@ -436,6 +437,19 @@ export fn Diver.plan(self) -> Plan fails NoPlan {
 // stops add up to no more than the allowance. That's from 0 to max_allowance_seconds. Climbing
 // isn't counted, so 0 gives the no-stop time.
 export fn Diver.time_left(self, allowance_seconds: Int) -> TimeLeft fails TimeLeftRefusal {
+  claim (fails :allowance) == not 0 <= allowance_seconds <= 86_400
+  claim if succeeds {
+    @is_within_limits() and result.is_right(@snapshot(), allowance_seconds)
+  }
+
+  claim if 0 <= allowance_seconds <= 86_400
+      and @is_within_limits()
+      and fitting.fits(@snapshot(), allowance_seconds) {
+    succeeds
+  }
+
+  claim terminates
+
   allowance = Allowance.of(allowance_seconds) else fail :allowance
   if not @is_within_limits() { fail :no_plan(:above_ceiling(@ceiling())) }
   time_left.find(@tissues, @depth, @mix, allowance) catch trap { fail :no_plan(:trapped(trap)) }

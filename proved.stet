@@ -3,9 +3,12 @@
 
 import ./ascent { Diver }
 import ./model/climb
+import ./model/fitting
 import ./model/planner
 import ./model/pressure { Depth, Move, MoveSeconds }
 import ./model/quickest
+import ./model/snapshot
+import ./model/time_left { Allowance }
 import ./model/tissue
 
 // A student who follows the stops reaches the surface, and no second on the way ends over a limit.
@@ -374,4 +377,68 @@ pub fn leftover_nitrogen_never_helps(edit repeat: Diver, edit fresh: Diver, to: 
 
   repeat.move_to(to, 1)
   fresh.move_to(to, 1)
+}
+
+// Whether the simulator is given a plan whose stops add up to no more than the allowance.
+fn has_plan_within(diver: Diver, allowance: Allowance) -> Bool {
+  claim result == (diver.is_within_limits() and fitting.fits(diver.snapshot(), allowance))
+
+  plan = diver.plan() catch reason {
+    if reason is :trapped(trap) {
+      proof fitting.trap_never_fits(diver.snapshot(), trap, allowance)
+    }
+
+    return false
+  }
+
+  proof fitting.trip_decides(diver.snapshot(), plan.seconds_to_surface, allowance)
+  plan.stops.sum(stop => stop.seconds) <= allowance
+}
+
+fn after_staying(start: Diver, seconds: Int) -> Diver {
+  require seconds >= 0
+
+  claim succeeds and result.snapshot() == start.snapshot().after_stay(seconds)
+  claim if start.is_within_limits() { succeeds and result.is_within_limits() }
+
+  var diver = start.copy()
+  diver.stay(seconds)
+  diver
+}
+
+// A student who leaves at any second within the time left has a plan within the allowance. One who
+// stays a second more than a number that was shown doesn't, and nor does one who's already over.
+pub fn time_left_is_exact(start: Diver, allowance: Allowance, stayed: Int) -> Bool {
+  require stayed >= 0
+  claim succeeds and result
+
+  shown = start.time_left(allowance) catch _ { return not has_plan_within(start, allowance) }
+  fits = has_plan_within(after_staying(start, stayed), allowance)
+  match shown {
+    :countdown(left) => stayed > left.seconds + 1 or fits == (stayed <= left.seconds)
+    :day_or_more => stayed > 86_400 or fits
+    :already_over(_) => not has_plan_within(start, allowance)
+  }
+}
+
+// A number that was shown goes down by just the seconds that the student stays.
+pub fn time_left_counts_down(start: Diver, allowance: Allowance, stayed: Int) -> Bool {
+  claim succeeds and result
+
+  shown = start.time_left(allowance) catch _ { return true }
+  :countdown(first) = shown else return true
+  if not 0 <= stayed <= first.seconds { return true }
+
+  diver = after_staying(start, stayed)
+  left = first.seconds - stayed
+  prove every more in 0..=left { fitting.fits(diver.snapshot().after_stay(more), allowance) } by {
+    snapshot.stays_add_up(start.snapshot(), stayed, more)
+  }
+
+  prove not fitting.fits(diver.snapshot().after_stay(left + 1), allowance) by {
+    snapshot.stays_add_up(start.snapshot(), stayed, left + 1)
+  }
+
+  prove fitting.fits(diver.snapshot(), allowance)
+  diver.time_left(allowance) is :countdown(later) and later.seconds == left
 }

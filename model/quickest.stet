@@ -137,7 +137,7 @@ pub proof fn ends_the_same(student: Snapshot, elapsed: Int, trap: Trap) {
   }
 }
 
-proof fn stays_surfaced(student: Snapshot, at: Int, later: Int) {
+pub proof fn stays_surfaced(student: Snapshot, at: Int, later: Int) {
   require 0 <= at <= later, after(student, at).depth == 0
   claim after(student, later).depth == 0
 }

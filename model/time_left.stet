@@ -1,8 +1,11 @@
 // Works out how long a student may stay at one depth before the stops outgrow an allowance.
 
 import ./climb
+import ./fitting
 import ./planner { Plan, Trap }
 import ./pressure { Depth, Mix }
+import ./quickest
+import ./snapshot { Snapshot }
 import ./tissue { Tissue }
 
 pub const max_allowance = 24 * 60 * 60
@@ -28,7 +31,25 @@ pub type TimeLeft =
   // The present plan exceeds the allowance. The number is the row of its shallowest stop.
   | already_over(Size)
 
+// Whether this is the right answer, apart from the row that it names.
+pub spec fn TimeLeft.is_right(self, student: Snapshot, allowance: Int) -> Bool {
+  match self {
+    :countdown(left) => 0 <= left.seconds < 86_400
+      and fitting.fits_through(student, allowance, left.seconds)
+      and not fitting.fits(student.after_stay(left.seconds + 1), allowance)
+    :day_or_more => fitting.fits_through(student, allowance, 86_400)
+    :already_over(_) => not fitting.fits(student, allowance)
+  }
+}
+
 pub fn find(start: [Tissue], depth: Depth, mix: Mix, allowance: Allowance) -> TimeLeft fails Trap {
+  spec student = Snapshot { tissues: start, depth, mix }
+
+  claim if succeeds { result.is_right(student, allowance) }
+  claim if fitting.fits(student, allowance) { succeeds }
+  claim terminates
+
+  prove student.after_stay(0) == student
   if not fits(start, depth, mix, allowance) {
     return :already_over(shallowest_row(start, depth, mix))
   }
@@ -39,23 +60,59 @@ pub fn find(start: [Tissue], depth: Depth, mix: Mix, allowance: Allowance) -> Ti
   inhaled = pressure.inhaled(depth, depth, mix)
   var tissues = copy start, seconds = 0, stride = 1
   while seconds < day {
+    invariant 0 <= seconds <= day and (seconds == day or 1 <= stride <= day - seconds)
+    invariant Snapshot { tissues, depth, mix } == student.after_stay(seconds)
+    invariant fitting.fits_through(student, allowance, seconds)
+    decreases (day - seconds, stride)
+
     later = tissues.map(held => held.after_seconds(inhaled, stride))
     fullest =
       List.filled_by(tissues.size, row => fuller(tissues[row].after_second(inhaled), later[row]))
 
+    prove Snapshot { tissues: later, depth, mix } == student.after_stay(seconds + stride) by {
+      snapshot.stays_add_up(student, seconds, stride)
+    }
+
     if fits(fullest, depth, mix, allowance) {
+      proof fits_between(
+        student,
+        Snapshot { tissues: fullest, depth, mix },
+        allowance,
+        seconds + 1,
+        seconds + stride,
+      )
       tissues = later
       seconds += stride
       stride = min(2 * stride, day - seconds)
     } else if stride > 1 {
       stride /= 2
     } else {
+      prove fullest == later
       compartment = shallowest_row(later, depth, mix) catch trap { trap.compartment }
       return :countdown(Countdown { seconds, compartment })
     }
   }
 
   :day_or_more
+}
+
+// If something fits that holds as much as both ends of a stride, so does every second in it.
+proof fn fits_between(student: Snapshot, fullest: Snapshot, allowance: Int, first: Int, last: Int) {
+  require 0 <= first <= last, fullest.depth == student.depth, fitting.fits(fullest, allowance)
+  require fullest.holds_at_least(student.after_stay(first))
+  require fullest.holds_at_least(student.after_stay(last))
+
+  claim every stayed in first..=last { fitting.fits(student.after_stay(stayed), allowance) } by {
+    inhaled = pressure.inhaled(student.depth, student.depth, student.mix)
+    prove every row, held in student.tissues {
+      fullest.tissues[row].holds_at_least(held.after_stay(inhaled, stayed))
+    } by {
+      tissue.stay_goes_one_way(held, inhaled, first, stayed)
+      tissue.stay_goes_one_way(held, inhaled, stayed, last)
+    }
+
+    fitting.less_fits_too(fullest, student.after_stay(stayed), allowance)
+  }
 }
 
 fn fuller(a: Tissue, b: Tissue) -> Tissue {
@@ -65,9 +122,20 @@ fn fuller(a: Tissue, b: Tissue) -> Tissue {
 // Whether there's a plan within the allowance. This only rehearses as much of the trip as that
 // allows, since a whole plan that's well past it can have days of stops.
 fn fits(start: [Tissue], from: Depth, mix: Mix, allowance: Allowance) -> Bool {
+  spec student = Snapshot { tissues: start, depth: from, mix }
+
+  claim result == fitting.fits(student, allowance)
+
+  allowed = from.ceil_div(climb.speed) + allowance
   var tissues = copy start, depth = from, awaited: Size? = none
-  for _ in 0..from.ceil_div(climb.speed) + allowance {
-    if depth == 0 { return true }
+  for elapsed in 0..allowed {
+    // Each pass is one second of the quickest trip.
+    invariant Snapshot { tissues, depth, mix } == quickest.after(student, elapsed)
+
+    if depth == 0 {
+      proof quickest.stays_surfaced(student, elapsed, allowed)
+      return true
+    }
 
     // As in planning, the other rows are only tried once the awaited one is ready.
     level = planner.level_above(depth)
@@ -76,9 +144,12 @@ fn fits(start: [Tissue], from: Depth, mix: Mix, allowance: Allowance) -> Bool {
       awaited = tissues.find_where(held => not climb.is_safe(held, depth, level, mix))
     }
 
+    spec before = Snapshot { tissues, depth, mix }
+    prove (awaited is not none) == quickest.has_to_wait(before)
     next = if awaited is none { climb.one_second_up(depth, 0) } else { depth }
     tissue.pass_second(edit tissues, pressure.inhaled(depth, next, mix))
     depth = next
+    prove Snapshot { tissues, depth, mix } == before.after_second(next)
   }
 
   depth == 0

@@ -64,9 +64,36 @@ pub spec fn Tissue.after_stay(self, inhaled: Nitrogen, seconds: Int) -> Tissue {
 }
 
 pub fn Tissue.after_seconds(self, inhaled: Nitrogen, seconds: Int) -> Tissue {
+  claim result == @after_stay(inhaled, seconds)
+
   var held = self
   for _ in 0..seconds { held = held.after_second(inhaled) }
   held
+}
+
+pub proof fn stays_add_up(start: Tissue, inhaled: Nitrogen, first: Int, second: Int) {
+  require first >= 0, second >= 0
+  claim start.after_stay(inhaled, first).after_stay(inhaled, second)
+    == start.after_stay(inhaled, first + second)
+}
+
+// During a stay, a tissue only fills or only empties.
+pub proof fn stay_goes_one_way(start: Tissue, inhaled: Nitrogen, earlier: Int, later: Int) {
+  spec first = start.after_stay(inhaled, earlier).nitrogen
+  spec second = start.after_stay(inhaled, later).nitrogen
+
+  require 0 <= earlier <= later
+  decreases later
+
+  claim if start.nitrogen <= inhaled {
+    first <= second <= inhaled
+  } else {
+    first >= second >= inhaled
+  }
+
+  if later > 0 {
+    stay_goes_one_way(start, inhaled, min(earlier, later - 1), later - 1)
+  }
 }
 
 // A settled tissue stays as it is.
