@@ -448,6 +448,8 @@ export fn Diver.time_left(self, allowance_seconds: Int) -> TimeLeft fails TimeLe
     succeeds
   }
 
+  claim if succeeds and result is :already_over(_) { @plan() succeeds }
+  claim if fails :no_plan(reason) { @plan() fails given and given == reason }
   claim terminates
 
   allowance = Allowance.of(allowance_seconds) else fail :allowance

@@ -442,3 +442,44 @@ pub fn time_left_counts_down(start: Diver, allowance: Allowance, stayed: Int) ->
   prove fitting.fits(diver.snapshot(), allowance)
   diver.time_left(allowance) is :countdown(later) and later.seconds == left
 }
+
+// The time left is refused exactly when there's no plan, and for the same reason.
+pub fn time_left_needs_a_plan(start: Diver, allowance: Allowance) -> Bool {
+  claim result
+
+  _ = start.time_left(allowance) catch refusal {
+    _ = start.plan() catch reason { return refusal == :no_plan(reason) }
+    return false
+  }
+
+  _ = start.plan() catch reason {
+    if reason is :trapped(trap) {
+      proof fitting.trap_never_fits(start.snapshot(), trap, allowance)
+    }
+
+    prove start.snapshot().after_stay(0) == start.snapshot()
+    return false
+  }
+
+  true
+}
+
+// Whether that's the row of the plan's last stop, which is its shallowest, or of the trap.
+fn plan_names(diver: Diver, row: Size) -> Bool {
+  claim if diver.is_within_limits() and time_left.blames(diver.snapshot(), row) { result }
+
+  plan = diver.plan() catch reason { return reason is :trapped(trap) and trap.compartment == row }
+  plan.stops.last()?.compartment == row
+}
+
+// The time left names the row that planning does, at the first moment that doesn't fit.
+pub fn time_left_names_the_row(start: Diver, allowance: Allowance) -> Bool {
+  claim succeeds and result
+
+  shown = start.time_left(allowance) catch _ { return true }
+  match shown {
+    :countdown(left) => plan_names(after_staying(start, left.seconds + 1), left.compartment)
+    :day_or_more => true
+    :already_over(row) => plan_names(start, row)
+  }
+}

@@ -31,14 +31,23 @@ pub type TimeLeft =
   // The present plan exceeds the allowance. The number is the row of its shallowest stop.
   | already_over(Size)
 
-// Whether this is the right answer, apart from the row that it names.
+// Whether planning names this row, for its shallowest stop or for its trap.
+pub spec fn blames(student: Snapshot, row: Int) -> Bool {
+  student.tissues.size <= 1 << 48
+    and ((planner.plan(student.tissues, student.depth, student.mix) returns plan
+        and plan.stops.last()?.compartment == row)
+      or (planner.plan(student.tissues, student.depth, student.mix) fails trap
+        and trap.compartment == row))
+}
+
 pub spec fn TimeLeft.is_right(self, student: Snapshot, allowance: Int) -> Bool {
   match self {
     :countdown(left) => 0 <= left.seconds < 86_400
       and fitting.fits_through(student, allowance, left.seconds)
       and not fitting.fits(student.after_stay(left.seconds + 1), allowance)
+      and blames(student.after_stay(left.seconds + 1), left.compartment)
     :day_or_more => fitting.fits_through(student, allowance, 86_400)
-    :already_over(_) => not fitting.fits(student, allowance)
+    :already_over(row) => not fitting.fits(student, allowance) and blames(student, row)
   }
 }
 
@@ -47,6 +56,11 @@ pub fn find(start: [Tissue], depth: Depth, mix: Mix, allowance: Allowance) -> Ti
 
   claim if succeeds { result.is_right(student, allowance) }
   claim if fitting.fits(student, allowance) { succeeds }
+  claim if succeeds and result is :already_over(_) { planner.plan(start, depth, mix) succeeds }
+  claim if fails trap {
+    planner.plan(start, depth, mix) fails given and given == trap
+  }
+
   claim terminates
 
   prove student.after_stay(0) == student
