@@ -466,6 +466,31 @@ export fn Diver.break_needed(
   descent_seconds: Int,
   stay_seconds: Int,
 ) -> BreakNeeded fails BreakRefusal {
+  claim if not 1 <= depth_mm <= 300_000 {
+    fails :depth
+  } else if not 1 <= descent_seconds <= 86_400 {
+    fails :descent
+  } else if not 0 <= stay_seconds <= 86_400 {
+    fails :stay
+  } else if @depth > 0 {
+    fails :under_water
+  } else {
+    succeeds
+  }
+
+  claim if succeeds {
+    spec dive = NextDive {
+      depth: depth_mm,
+      descent: descent_seconds,
+      stay: stay_seconds,
+      mix: @mix,
+    }
+
+    result.is_right(dive, @tissues)
+  }
+
+  claim terminates
+
   if not 1 <= depth_mm <= max_depth_mm { fail :depth }
   descent = MoveSeconds.of(descent_seconds) else fail :descent
   stay = StaySeconds.of(stay_seconds) else fail :stay

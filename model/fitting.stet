@@ -46,6 +46,22 @@ pub proof fn trap_never_fits(student: Snapshot, trap: Trap, allowance: Int) {
   }
 }
 
+// A student who could climb all the way up never waits.
+pub proof fn direct_climb_fits(student: Snapshot) {
+  require every held in student.tissues { climb.keeps_limit(held, student.depth, 0, student.mix) }
+  decreases student.depth
+  claim fits(student, 0)
+
+  if student.depth > 0 {
+    prove every held in student.tissues { quickest.is_ready(student, held) } by {
+      climb.splits(held, student.depth, planner.level_above(student.depth), 0, student.mix)
+    }
+
+    direct_climb_fits(quickest.after_second(student))
+    quickest.adds_up(student, 1, student.depth.ceil_div(150) - 1)
+  }
+}
+
 // Whether one student has surfaced, or else is no deeper than the other on the same climb, and has
 // no more nitrogen in any row.
 spec fn is_ahead(less: Snapshot, more: Snapshot) -> Bool {

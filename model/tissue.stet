@@ -136,6 +136,21 @@ pub proof fn stay_keeps_order(more: Tissue, less: Tissue, inhaled: Nitrogen, sec
   }
 }
 
+pub proof fn move_keeps_order(more: Tissue, less: Tissue, move: Move, mix: Mix, elapsed: Int) {
+  require more.holds_at_least(less)
+  decreases max(elapsed, 0)
+  claim more.after_move(move, mix, elapsed).holds_at_least(less.after_move(move, mix, elapsed))
+
+  if 1 <= elapsed <= move.seconds {
+    move_keeps_order(more, less, move, mix, elapsed - 1)
+    second_keeps_order(
+      more.after_move(move, mix, elapsed - 1),
+      less.after_move(move, mix, elapsed - 1),
+      pressure.inhaled(move.depth_at(elapsed - 1), move.depth_at(elapsed), mix),
+    )
+  }
+}
+
 pub proof fn more_inhaled_is_more_held(held: Tissue, more: Nitrogen, less: Nitrogen) {
   require more >= less
   claim held.after_second(more).holds_at_least(held.after_second(less))
