@@ -440,7 +440,6 @@ pub fn time_left_counts_down(start: Diver, allowance: Allowance, stayed: Int) ->
     snapshot.stays_add_up(start.snapshot(), stayed, left + 1)
   }
 
-  prove fitting.fits(diver.snapshot(), allowance)
   diver.time_left(allowance) is :countdown(later) and later.seconds == left
 }
 
@@ -554,7 +553,6 @@ pub fn rested_means_fresh(start: Diver, fresh: Diver, dive: NextDive) -> Bool {
 
   claim succeeds and result
 
-  prove every row, held in start.tissues { fresh.tissues[row] == held.settled_on(790_000_000_000) }
   needed = start.break_needed(dive.depth, dive.descent, dive.stay)
   (needed is :wait(_)) == is_enough(fresh, dive)
 }

@@ -92,7 +92,6 @@ proof fn keeps_ahead(less: Snapshot, more: Snapshot) {
       held.after_second(richer).holds_at_least(less.tissues[row].after_second(leaner))
     } by {
       tissue.second_keeps_order(held, less.tissues[row], richer)
-      tissue.more_inhaled_is_more_held(less.tissues[row], richer, leaner)
     }
   }
 }

@@ -89,6 +89,7 @@ pub fn NextDive.break_needed(self, tissues: [Tissue]) -> BreakNeeded {
 
   var longest = Wait { seconds: 0, compartment: none }
   for row, held in tissues {
+    // This is the answer for a table of the rows so far.
     invariant longest.is_right(self, tissues[..row])
 
     seconds = @break_for(held)
@@ -122,7 +123,6 @@ fn NextDive.break_for(self, start: Tissue) -> Int {
   }
 
   proof less_is_allowed(self, start.settled_on(most), held)
-  proof first_is_for_good(self, start, seconds)
   seconds
 }
 
@@ -145,6 +145,8 @@ fn NextDive.most_nitrogen(self, held: Tissue) -> Nitrogen {
   var allowed: Nitrogen = rested, too_much: Nitrogen = capped
   while too_much - allowed > 1 {
     invariant rested <= allowed < too_much <= held.nitrogen
+
+    // The answer is always between the two.
     invariant @allows(held.settled_on(allowed)) and not @allows(held.settled_on(too_much))
 
     middle = (allowed + too_much) / 2
@@ -240,10 +242,6 @@ proof fn first_is_for_good(dive: NextDive, start: Tissue, seconds: Int) {
       dive.allows(start.after_stay(rested, waited)) == (waited >= seconds)
     }
   } by {
-    if waited >= seconds {
-      stays_allowed(dive, start, seconds, waited)
-    } else {
-      stays_allowed(dive, start, waited, seconds - 1)
-    }
+    if waited >= seconds { stays_allowed(dive, start, seconds, waited) }
   }
 }

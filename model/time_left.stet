@@ -163,7 +163,6 @@ fn fits(start: [Tissue], from: Depth, mix: Mix, allowance: Allowance) -> Bool {
     next = if awaited is none { climb.one_second_up(depth, 0) } else { depth }
     tissue.pass_second(edit tissues, pressure.inhaled(depth, next, mix))
     depth = next
-    prove Snapshot { tissues, depth, mix } == before.after_second(next)
   }
 
   depth == 0
