@@ -170,7 +170,21 @@ fn fits(start: [Tissue], from: Depth, mix: Mix, allowance: Allowance) -> Bool {
 
 // The row of the shallowest stop, at a moment that doesn't fit.
 fn shallowest_row(tissues: [Tissue], depth: Depth, mix: Mix) -> Size fails Trap {
+  spec student = Snapshot { tissues, depth, mix }
+
+  proved require any allowance: Allowance { not fitting.fits(student, allowance) }
+
   plan = planner.plan(tissues, depth, mix)
+
+  // This rules out the panic below.
+  prove not plan.stops.is_empty() by {
+    prove every allowance: Allowance {
+      if plan.stops.is_empty() { fitting.fits(student, allowance) }
+    } by {
+      fitting.trip_decides(student, plan.seconds_to_surface, allowance)
+    }
+  }
+
   shallowest = plan.stops.last() else panic("a plan with no stops fits every allowance")
   shallowest.compartment
 }
