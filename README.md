@@ -38,6 +38,35 @@ There are four ways to follow a plan. After anything else, even a longer stop, a
 - Ask for a plan every second, and it counts down. Wait a second if its first stop is at the present
   depth, and otherwise go up for a second.
 
+## Looking ahead
+Neither question changes the student. A number out of range is refused first, with a reason that
+says which.
+
+**`time_left`** takes an allowance of 0 to 86,400 seconds of stops, and imagines the student staying
+at the present depth. A moment *fits* if there's a plan then whose stops add up to no more than the
+allowance, so 0 gives the no-stop time. With no plan now, it fails with `no_plan` and `plan`'s reason.
+
+| Answer | What it means | The row that it names |
+|-|-|-|
+| `countdown` | Now and that many more seconds fit, and the next doesn't | That of the shallowest stop, or of the trap, a second later |
+| `day_or_more` | Every second through 86,400 fits | None |
+| `already_over` | The present plan exceeds the allowance, even if waiting would shorten it | That of the shallowest stop |
+
+**`break_needed`** takes a depth of 1 mm to 300 m, a descent of 1 to 86,400 seconds and a stay of 0
+to 86,400. The break is on air, and the dive is on the mix that's now in the tank. A break *is enough*
+if the student ends it within every limit, and then has a plan with no stops on arriving and after
+every second of the stay. It fails with `under_water` unless the student is at the surface.
+
+| Answer | What it means | The row that it names |
+|-|-|-|
+| `wait` | The fewest seconds for which this break and every longer one is enough | The first that would need so long alone, or none for 0 |
+| `needs_stops_when_rested` | A fresh student couldn't make the dive | The first that rules it out alone |
+
+With 16 compartments, dives to 60 m and allowances up to an hour, `time_left` typically took 4 ms,
+and about 50 ms at worst. It makes at most one whole plan, so it's slower where that is. `break_needed`
+typically took under 1 ms, and up to 80 ms for a dive of a day or more. That rose to 0.3 s when every
+half-time was 90 minutes or longer. At the ends of the ranges, both took under a second.
+
 ## The model
 - **Water.** The surface is at 1 bar, and every 10 m adds 1 more. There's no water vapor or altitude.
 - **Limits.** A compartment may hold `surface_limit_mbar`, plus `limit_mbar_per_metre` for each metre.
@@ -87,8 +116,16 @@ calls are in ascent.stet, and the laws about several calls are in proved.stet.
   less, or a shallower ceiling.
 - **The ceiling** is the shallowest depth within every limit, and it names the first compartment that
   sets it.
-- **Bad input.** A depth, time or mix is refused exactly when it's out of range, and the student is
-  then unchanged.
+- **The time left.** A student who leaves at any second within it has a plan within the allowance.
+  A number counts down with the stay, and one second more doesn't fit. `already_over` is given exactly
+  when the present plan doesn't fit. The row, and the reason for no plan, are those that `plan` gives.
+- **The break.** The one that's told is enough, and so is every longer one, and no shorter one is.
+  `needs_stops_when_rested` is given exactly when a fresh student couldn't make the dive. The row is
+  the first that needs the whole break, or that rules the dive out.
+- **A copy** equals its original. The compiler sees to it that the two share nothing, and that asking
+  ahead only reads the student.
+- **Bad input.** A depth, time, mix or allowance is refused exactly when it's out of range, and the
+  student is then unchanged. The two questions give the reasons that are described above.
 
 The proofs stop at the model's arithmetic. They show that pressure and limits follow the formulas
 above, that a move is steady to the millimetre, and that each second takes nitrogen toward what's
@@ -104,12 +141,13 @@ breathed and never past it. They don't show that it gets there at the right rate
 - That the list of stops counts down as the time does.
 - That a steady climb is still safe if its seconds are rounded down.
 - That a trap is reported without a long rehearsal.
-- Which reason, and which row, a refused table or call gives.
+- That asking ahead is quick enough to show live.
+- Which reason, and which row, a refused table, move, stay or mix gives.
 - That `breach` hands over the record's worst depth and row unaltered.
 - The calls from C. As with any C library, a freed handle or a false size isn't caught, and running
   out of memory aborts.
 
 ## What's checked as it runs
-The library aborts if a half-time has no rate, or if the seconds in a plan or in the record reach
-2^63. A test tries every half-time, and those seconds are worked out one at a time, so no run gets
-that far.
+The library aborts if a half-time has no rate, or if the seconds in a plan, a break or the record
+reach 2^63. A test tries every half-time, and those seconds are worked out one at a time, so no run
+gets that far.
