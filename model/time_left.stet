@@ -174,6 +174,8 @@ fn shallowest_row(tissues: [Tissue], depth: Depth, mix: Mix) -> Size fails Trap 
 
   proved require any allowance: Allowance { not fitting.fits(student, allowance) }
 
+  claim if succeeds { blames(student, result) }
+
   plan = planner.plan(tissues, depth, mix)
 
   // This rules out the panic below.
