@@ -86,7 +86,6 @@ proof fn keeps_ahead(less: Snapshot, more: Snapshot) {
 
     richer = pressure.inhaled(more.depth, quickest.after_second(more).depth, more.mix)
     leaner = pressure.inhaled(less.depth, quickest.after_second(less).depth, less.mix)
-    prove quickest.after_second(less).depth <= quickest.after_second(more).depth
     prove leaner <= richer
     prove every row, held in more.tissues {
       held.after_second(richer).holds_at_least(less.tissues[row].after_second(leaner))

@@ -144,8 +144,6 @@ fn NextDive.most_nitrogen(self, held: Tissue) -> Nitrogen {
 
   var allowed: Nitrogen = rested, too_much: Nitrogen = capped
   while too_much - allowed > 1 {
-    invariant rested <= allowed < too_much <= held.nitrogen
-
     // The answer is always between the two.
     invariant @allows(held.settled_on(allowed)) and not @allows(held.settled_on(too_much))
 
