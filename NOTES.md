@@ -1,11 +1,17 @@
 # Notes
 
 ## Open questions
-None.
+- **May a slate have more than the plan's stops rounded up?** The ticket for the slate says only to
+  round up, but that can break rule 1, since slow compartments go on filling during the extra seconds
+  of a deep stop. With the lesson's table, descend to 60 m in 120 s and stay 918 s. The plan rounds to
+  1, 6, 9 and 11 minutes, and a student who follows those surfaces over row 2's limit. So on just the
+  dives where a climb wouldn't be safe, the slate adds whole minutes, or a stop, and here it ends with
+  12. If no minutes would do, it's refused. The alternative is to refuse all of those slates.
 
 ## What must always hold
-1. If I follow the stops exactly, I never go over any compartment's limit, even with the gas that I
-   absorb on the way up, and however my simulator rounds a climb at 9 m a minute.
+1. If I follow the stops exactly, from a plan or a slate, I never go over any compartment's limit,
+   even with the gas that I absorb on the way up, and however my simulator rounds a climb at 9 m a
+   minute.
 2. Fast-forwarding my dive gives the same loading as playing it second by second.
 3. The nitrogen left from my last dive is still there in my next, less only what I breathed out.
 4. The ceiling that I'm shown is the shallowest depth within every limit, and it names the
@@ -16,6 +22,10 @@ None.
    allowance. If I was shown a number, it counts down as I stay, and one second more doesn't fit.
 8. If I wait at least the break that I was told, the dive that I asked about needs no stops.
 9. Asking ahead, or playing a copy, never changes my own dive or my record.
+10. Every stop on my slate is a whole number of minutes, and none is shorter than my plan's stop at
+    that depth.
+11. The time to the surface on my slate is just what the trip takes when I follow it.
+12. Asking for the slate never changes my dive or my record.
 
 ## Other rules
 - Time is in whole seconds. A simulator with faster frames reports once in each simulated second.
@@ -28,6 +38,9 @@ None.
   isn't ready on arrival, or if that one clears, the first that isn't ready then, and so on.
 - A plan adds no stop shallower than 3 m, even where one would get a trapped student out.
 - A plan keeps the present mix to the surface. It doesn't look ahead to a change of mix.
-- Planning has no time limit, and nothing interrupts it. Nor does asking ahead.
+- Planning has no time limit, and nothing interrupts it. Nor does asking ahead, or for the slate.
 - If several of a next dive's numbers are out of range, the reason is the first of its depth, its
   descent and its stay.
+- A slate's stop that has minutes added names the first row that isn't ready a minute before its end.
+- A slate's `trapped` names the first row that isn't ready, at the first whole minute from the end of
+  the rounded stop when that row is one that never will be.
