@@ -13,6 +13,7 @@ import ./model/next_dive { BreakNeeded, NextDive, StaySeconds }
 import ./model/planner { Plan, Trap }
 import ./model/pressure { Depth, Mix, Move, MoveSeconds }
 import ./model/quickest
+import ./model/slate
 import ./model/snapshot { Snapshot }
 import ./model/time_left { Allowance, TimeLeft }
 import ./model/tissue { HalfTime, Tissue }
@@ -102,6 +103,14 @@ pub type NoPlan =
   // A limit is broken right now. Ask again once the student is at or below the ceiling.
   | above_ceiling(Ceiling)
   // The mix has too much nitrogen for the instructor's limits, with stops this far apart.
+  | trapped(Trap)
+
+// Why Diver.slate has no answer.
+pub type NoSlate =
+  // There's no plan now, for the reason that Diver.plan gives.
+  | no_plan(NoPlan)
+  // There's a plan, which is still safe to follow, but the nitrogen that's absorbed while waiting
+  // out whole minutes would trap the student.
   | trapped(Trap)
 
 // Why Diver.time_left has no answer.
@@ -431,6 +440,14 @@ export fn Diver.plan(self) -> Plan fails NoPlan {
 
   if not @is_within_limits() { fail :above_ceiling(@ceiling()) }
   planner.plan(@tissues, @depth, @mix) catch trap { fail :trapped(trap) }
+}
+
+// The plan's stops, rounded up to whole minutes, to be followed just as a plan is. A longer stop
+// can load a slow compartment, so wherever that would make a climb unsafe, the slate has the fewest
+// more minutes that make it safe, even at a level where the plan doesn't stop. Free it as a plan.
+export fn Diver.slate(self) -> Plan fails NoSlate {
+  plan = @plan() catch reason { fail :no_plan(reason) }
+  slate.from_plan(plan.stops, @tissues, @depth, @mix) catch trap { fail :trapped(trap) }
 }
 
 // How long the student may stay at the present depth, breathing as now, and still have a plan whose

@@ -14,10 +14,11 @@ pub const stop_spacing = 3000
 pub data Stop {
   // A multiple of stop_spacing_mm, or else the student's present depth.
   depth_mm: Depth,
-  // How long to stay, after arriving. It's the least that makes the climb to the next level safe,
-  // with a second to spare.
+  // How long to stay, after arriving. In a plan, it's the least that makes the climb to the next
+  // level safe, with a second to spare. On a slate, it's a multiple of 60.
   seconds: Int,
-  // The row that's the last to be ready for that climb, or the first of several.
+  // The row that's the last to be ready for that climb, or the first of several. On a slate it's
+  // the plan's row, unless another minute had to be added.
   compartment: Size,
 }
 
@@ -205,7 +206,7 @@ spec fn climb_seconds(from: Depth, to: Depth) -> Int {
   from.ceil_div(climb.speed) - to.ceil_div(climb.speed)
 }
 
-fn rehearse_climb(edit tissues: List<Tissue>, from: Depth, to: Depth, mix: Mix) {
+internal fn rehearse_climb(edit tissues: List<Tissue>, from: Depth, to: Depth, mix: Mix) {
   spec student = Snapshot { tissues: old tissues, depth: from, mix }
 
   proved require to == level_above(from)
@@ -304,7 +305,8 @@ fn wait_until_safe(edit tissues: List<Tissue>, depth: Depth, level: Depth, mix: 
 
 // The first row that can't climb to `level` yet, or none if they all can. It fails if no wait would
 // get that row ready.
-fn row_to_wait_for(tissues: [Tissue], depth: Depth, level: Depth, mix: Mix) -> Size? fails Trap {
+internal fn row_to_wait_for(tissues: [Tissue], depth: Depth, level: Depth, mix: Mix) -> Size?
+    fails Trap {
   spec student = Snapshot { tissues, depth, mix }
 
   proved require depth > 0 and level == level_above(depth)

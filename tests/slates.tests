@@ -1,0 +1,137 @@
+// Tries the slate, using only what the simulator can call.
+
+import ../ascent { Ceiling, Diver }
+import ../model/planner { Plan, Stop, Trap }
+import ../model/pressure { Depth }
+import ./students { descended, diver_with, lookout }
+
+// Each stop is a depth, its seconds and its row.
+fn trip(stops: [(Depth, Int, Size)], seconds_to_surface: Int) -> Plan {
+  Plan {
+    stops: stops.map(stop => Stop { depth_mm: stop.0, seconds: stop.1, compartment: stop.2 }),
+    seconds_to_surface,
+  }
+}
+
+fn stayed(take diver: Diver, seconds: Int) -> Diver {
+  diver.stay(seconds)
+  diver
+}
+
+test "the slate has no stops until the plan has one" {
+  expect diver_with(lookout).slate() == trip([], 0)
+
+  var diver = stayed(descended(lookout, 30_000, 90), 1039)
+  expect diver.slate() == trip([], 200)
+  diver.stay(1)
+  expect diver.plan() == trip([(3000, 2, 1)], 202) and diver.slate() == trip([(3000, 60, 1)], 260)
+}
+
+test "a stop of whole minutes is kept, and a second more adds a minute" {
+  var diver = stayed(descended(lookout, 30_000, 90), 1138)
+  expect diver.plan() == trip([(3000, 120, 1)], 320) and diver.slate() == diver.plan()
+  diver.stay(1)
+  expect diver.plan() == trip([(3000, 121, 1)], 321)
+  expect diver.slate() == trip([(3000, 180, 1)], 380)
+}
+
+test "each stop is rounded up, even where the longer ones before it would let it be shorter" {
+  diver = stayed(descended(lookout, 45_000, 150), 1500)
+  expect diver.slate() == trip([(9000, 240, 1), (6000, 600, 1), (3000, 660, 1)], 1800)
+  expect diver.plan() == trip([(9000, 203, 1), (6000, 557, 1), (3000, 658, 1)], 1718)
+}
+
+test "a leaner mix has a shorter slate" {
+  diver = stayed(descended(lookout, 45_000, 150, mix: 680), 1500)
+  expect diver.slate() == trip([(6000, 300, 1), (3000, 600, 1)], 1200)
+}
+
+test "a stop at the present depth starts now" {
+  var diver = stayed(descended(lookout, 30_000, 90), 1200)
+  expect diver.slate() == trip([(3000, 240, 1)], 440)
+  diver.ascend_to(3000)
+  diver.stay(100)
+  expect diver.plan() == trip([(3000, 88, 1)], 108) and diver.slate() == trip([(3000, 120, 1)], 140)
+}
+
+test "a stop between two levels is rounded up, and the climb from it isn't" {
+  var diver = stayed(descended(lookout, 45_000, 150), 1500)
+  diver.ascend_to(9000)
+  diver.stay(203)
+  diver.ascend_to(6000)
+  diver.stay(400)
+  diver.ascend_to(4100)
+  expect diver.slate() == trip([(4100, 180, 1), (3000, 660, 1)], 868)
+}
+
+test "a student above the ceiling is told so, and keeps the same record" {
+  var diver = stayed(descended(lookout, 30_000, 90), 1800)
+  diver.ascend_to(0)
+  before = diver.copy()
+
+  expect diver.slate() fails :no_plan(:above_ceiling(Ceiling { depth_mm: 2863, compartment: 1 }))
+  expect diver == before and diver.breach() is not none
+}
+
+test "a student who's trapped is told so" {
+  diver = stayed(descended([(60, 1000, 100)], 3000, 10), 330)
+  expect diver.slate() fails :no_plan(:trapped(Trap { depth_mm: 3000, compartment: 0 }))
+}
+
+// The plan's stops, just rounded up.
+fn rounded_stops(diver: Diver) -> List<Stop> {
+  diver.plan().stops.map(stop => Stop { ..stop, seconds: stop.seconds.ceil_div(60) * 60 })
+}
+
+fn goes_over_a_limit(start: Diver, stops: [Stop]) -> Bool {
+  var diver = start.copy()
+  for stop in stops {
+    diver.ascend_to(stop.depth_mm)
+    diver.stay(stop.seconds)
+  }
+
+  diver.ascend_to(0)
+  diver.breach() != start.breach()
+}
+
+test "a minute is added where just rounding up would take the student over a limit" {
+  lesson = [(300, 2600, 160), (1200, 1900, 130), (4800, 1450, 110)]
+  diver = stayed(descended(lesson, 60_000, 120), 918)
+  expect diver.plan()
+    == trip([(12_000, 6, 0), (9000, 325, 1), (6000, 536, 1), (3000, 658, 2)], 1925)
+  expect goes_over_a_limit(diver, rounded_stops(diver))
+
+  slate = diver.slate()
+  expect slate == trip([(12_000, 60, 0), (9000, 360, 1), (6000, 540, 1), (3000, 720, 2)], 2080)
+  expect not goes_over_a_limit(diver, slate.stops)
+}
+
+test "a stop with minutes added names the row that needs them" {
+  diver = stayed(descended([(120, 1300, 100), (1200, 1100, 120)], 18_000, 30), 350)
+  expect diver.plan() == trip([(9000, 8, 0), (6000, 85, 0), (3000, 101, 0)], 314)
+  expect goes_over_a_limit(diver, rounded_stops(diver))
+
+  slate = diver.slate()
+  expect slate == trip([(9000, 60, 0), (6000, 120, 0), (3000, 300, 1)], 600)
+  expect not goes_over_a_limit(diver, slate.stops)
+}
+
+test "a stop is added where the plan has none, if the climb needs it" {
+  var diver = stayed(descended([(10, 1200, 120), (120, 1100, 100)], 21_000, 30), 10)
+  diver.move_to(7500, 1)
+  expect diver.plan() == trip([(7500, 1, 0)], 51)
+  expect goes_over_a_limit(diver, rounded_stops(diver))
+
+  slate = diver.slate()
+  expect slate == trip([(7500, 60, 0), (3000, 60, 1)], 170)
+  expect not goes_over_a_limit(diver, slate.stops)
+}
+
+test "there's no slate if whole minutes would trap the student, though the plan is safe" {
+  diver = stayed(descended([(60, 1100, 110), (1200, 1020, 110)], 15_000, 30), 270)
+  expect diver.plan() == trip([(9000, 1, 0), (6000, 64, 0), (3000, 104, 0)], 269)
+  expect goes_over_a_limit(diver, rounded_stops(diver))
+
+  expect diver.slate() fails :trapped(Trap { depth_mm: 3000, compartment: 1 })
+  expect not goes_over_a_limit(diver, diver.plan().stops)
+}
