@@ -1,6 +1,6 @@
-// Tries plans for generated tables and dives, using only what the simulator can call.
+// Tries plans and slates for generated tables and dives, using only what the simulator can call.
 
-import ../ascent { Compartment, Diver, Loading, NoPlan }
+import ../ascent { Compartment, Diver, Loading, NoPlan, NoSlate }
 import ../model/planner { Plan, Stop, Trap }
 
 // Short half-times keep the stops short. The limits go down to the least that's allowed.
@@ -215,4 +215,89 @@ test "asking again on the way up gives the rest of the same plan" (rows: Rows, v
   }
 
   expect diver.depth_mm() == 0
+}
+
+type SlateAnswer = slate(Plan) | no_slate(NoSlate)
+
+fn slate_answer(diver: Diver) -> SlateAnswer {
+  SlateAnswer.slate(diver.slate()) catch reason { :no_slate(reason) }
+}
+
+// Whether a row would still be hurt by the climb after every tissue has stopped changing.
+fn is_never_ready(start: Diver, rows: Rows, row: Size, level: Int) -> Bool {
+  var diver = copy start
+  diver.stay(Int.max_value())
+  hurt_by_climb(diver, rows, level).has(row)
+}
+
+// The slow, obvious slate. At each level it waits whole minutes until it has waited as long as the
+// plan does there, and then until the climb doesn't hurt.
+fn plain_slate(start: Diver, rows: Rows) -> SlateAnswer {
+  plan = start.plan() catch reason { return :no_slate(:no_plan(reason)) }
+
+  var diver = copy start, slate = Plan { stops: [], seconds_to_surface: 0 }
+  while diver.depth_mm() > 0 {
+    depth_mm = diver.depth_mm()
+    level = if depth_mm % 3000 == 0 { depth_mm - 3000 } else { depth_mm - depth_mm % 3000 }
+    planned = plan.stops.first_where(stop => stop.depth_mm == depth_mm)
+    var stop: Stop? = none, seconds = 0
+    loop {
+      var compartment: Size = 0
+      if planned is some(least) and seconds < least.seconds {
+        compartment = least.compartment
+      } else {
+        compartment = hurt_by_climb(diver, rows, level).first() else break
+        if is_never_ready(diver, rows, compartment, level) {
+          return :no_slate(:trapped(Trap { depth_mm, compartment }))
+        }
+      }
+
+      diver.stay(60)
+      seconds += 60
+      stop = Stop { depth_mm, seconds, compartment }
+    }
+
+    if stop is some(made) { slate.stops.push(made) }
+    diver.ascend_to(level)
+    slate.seconds_to_surface += seconds + (depth_mm - level).ceil_div(150)
+  }
+
+  :slate(slate)
+}
+
+test "the slate, or the reason for none, is the one that a plain search finds" (
+  rows: Rows,
+  visits: Visits,
+) {
+  diver = dive(rows, visits)
+  expect slate_answer(diver) == plain_slate(diver, rows)
+}
+
+// Generated dives seldom need more than rounding up. These do, since a quick row makes deep stops
+// while the slow ones are still filling.
+test "so it is where minutes are added, or whole minutes trap the student" {
+  quick = Row { half_time: 30, at_surface: 1050, slope: 100 }
+  var lengthened = 0, trapped = 0
+  for at_surface in [1000, 1020, 1100, 1200] {
+    slow = Row { half_time: 300, at_surface, slope: 200 }
+    slower = Row { half_time: 600, at_surface, slope: 120 }
+    tables: [Rows; 2] = [[quick, slow, slower], [slower, slow, quick]]
+    for rows in tables {
+      for stay in 0..120 by 10 {
+        var diver = new_diver(rows)
+        diver.move_to(14_000, 20)
+        diver.stay(stay)
+
+        found = slate_answer(diver)
+        expect found == plain_slate(diver, rows)
+        if found is :no_slate(:trapped(_)) { trapped += 1 }
+        if found is :slate(slate) {
+          rounded = diver.plan().stops.sum(stop => stop.seconds.ceil_div(60) * 60)
+          if slate.stops.sum(stop => stop.seconds) > rounded { lengthened += 1 }
+        }
+      }
+    }
+  }
+
+  expect lengthened > 0 and trapped > 0
 }
