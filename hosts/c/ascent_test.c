@@ -81,9 +81,14 @@ static ascent_Plan plan_for(const ascent_Diver *diver) {
   return answer.ok;
 }
 
-// Follows a new plan to the surface, and returns how many stops it had.
-static size_t follow_plan(ascent_Diver *diver) {
-  ascent_Plan plan = plan_for(diver);
+static ascent_Plan slate_for(const ascent_Diver *diver) {
+  ascent_PlanOrNoSlate answer = ascent_Diver_slate(diver);
+  CHECK(answer.kind == ascent_PlanOrNoSlate_ok);
+  return answer.ok;
+}
+
+// Follows a plan or a slate to the surface, frees it, and returns how many stops it had.
+static size_t follow(ascent_Diver *diver, ascent_Plan plan) {
   size_t count = plan.stops.size;
   for (size_t i = 0; i < count; i++) {
     MUST(ascent_Diver_ascend_to(diver, plan.stops.data[i].depth_mm));
@@ -93,6 +98,8 @@ static size_t follow_plan(ascent_Diver *diver) {
   ascent_drop_Plan(&plan);
   return count;
 }
+
+static size_t follow_plan(ascent_Diver *diver) { return follow(diver, plan_for(diver)); }
 
 // A simulator that plans again at every second, and does what the first stop says.
 static void test_live_countdown(void) {
@@ -180,6 +187,11 @@ static void test_largest_dive(void) {
   MUST(ascent_Diver_move_to(&diver, ascent_max_depth_mm, ascent_max_move_seconds));
   MUST(ascent_Diver_stay(&diver, INT64_MAX));
   CHECK(nitrogen(&diver, 15) == 31000000 && ascent_Diver_ceiling(&diver).depth_mm == 295000);
+
+  ascent_Diver with_slate;
+  ascent_Diver_copy(&diver, &with_slate);
+  CHECK(follow(&with_slate, slate_for(&with_slate)) == 99 && !ascent_Diver_breach(&with_slate).is_some);
+  ascent_drop_Diver(&with_slate);
 
   CHECK(follow_plan(&diver) == 99);
   MUST(ascent_Diver_stay(&diver, INT64_MAX));
@@ -326,6 +338,42 @@ static void test_break_needed_is_quick(void) {
   ascent_drop_Diver(&diver);
 }
 
+static void test_slate(void) {
+  ascent_Diver diver = at_30_metres();
+  MUST(ascent_Diver_stay(&diver, 1200));
+  ascent_Plan slate = slate_for(&diver);
+  CHECK(slate.stops.size == 1 && slate.seconds_to_surface == 440);
+  ascent_Stop stop = slate.stops.data[0];
+  CHECK(stop.depth_mm == 3000 && stop.seconds == 240 && stop.compartment == 1);
+  ascent_drop_Plan(&slate);
+
+  MUST(ascent_Diver_stay(&diver, 600));
+  MUST(ascent_Diver_ascend_to(&diver, 0));
+  ascent_PlanOrNoSlate answer = ascent_Diver_slate(&diver);
+  CHECK(answer.kind == ascent_PlanOrNoSlate_failed && answer.failed.kind == ascent_NoSlate_no_plan);
+  ascent_NoPlan reason = answer.failed.no_plan;
+  CHECK(reason.kind == ascent_NoPlan_above_ceiling && reason.above_ceiling.depth_mm == 2863);
+  ascent_drop_Diver(&diver);
+}
+
+// The slow row can't clear 3 m on air once it's over its surface limit, and whole minutes take it there.
+static void test_slate_that_would_trap(void) {
+  const ascent_Compartment table[] = {
+    {.half_time_seconds = MINUTE, .surface_limit_mbar = 1100, .limit_mbar_per_metre = 110},
+    {.half_time_seconds = 20 * MINUTE, .surface_limit_mbar = 1020, .limit_mbar_per_metre = 110},
+  };
+
+  ascent_Diver diver = new_diver(table, 2);
+  MUST(ascent_Diver_move_to(&diver, 15000, 30));
+  MUST(ascent_Diver_stay(&diver, 270));
+
+  ascent_PlanOrNoSlate answer = ascent_Diver_slate(&diver);
+  CHECK(answer.kind == ascent_PlanOrNoSlate_failed && answer.failed.kind == ascent_NoSlate_trapped);
+  CHECK(answer.failed.trapped.depth_mm == 3000 && answer.failed.trapped.compartment == 1);
+  CHECK(follow_plan(&diver) == 3 && !ascent_Diver_breach(&diver).is_some);
+  ascent_drop_Diver(&diver);
+}
+
 int main(void) {
   test_fast_forward();
   test_bad_input_does_not_abort();
@@ -338,5 +386,7 @@ int main(void) {
   test_time_left_is_quick();
   test_break_needed();
   test_break_needed_is_quick();
+  test_slate();
+  test_slate_that_would_trap();
   puts("The C tests passed.");
 }

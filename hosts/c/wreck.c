@@ -98,6 +98,26 @@ static void linger_at_wreck(ascent_Diver *student) {
   }
 }
 
+static void show_slate(const ascent_Diver *student) {
+  ascent_PlanOrNoSlate answer = ascent_Diver_slate(student);
+  if (answer.kind != ascent_PlanOrNoSlate_ok) {
+    if (answer.failed.kind == ascent_NoSlate_no_plan) give_up("There's no plan from here.");
+    puts("  No slate in whole minutes is safe, so follow the plan to the second.");
+    return;
+  }
+
+  ascent_Plan slate = answer.ok;
+  printf("  On leaving the wreck, the slate has ");
+  print_time(slate.seconds_to_surface);
+  puts(" to the surface.");
+  for (size_t i = 0; i < slate.stops.size; i++) {
+    ascent_Stop stop = slate.stops.data[i];
+    printf("    %4.1f m for %2" PRId64 " min, for the %" PRId64 "-minute tissue.\n", metres(stop.depth_mm),
+           stop.seconds / MINUTE, half_time_minutes(stop.compartment));
+  }
+  ascent_drop_Plan(&slate);
+}
+
 static void follow_the_stops(ascent_Diver *student) {
   ascent_Plan plan = plan_for(student);
   for (size_t i = 0; i < plan.stops.size; i++) {
@@ -133,6 +153,7 @@ int main(void) {
 
   puts("First dive, to a wreck at 40 m, on air:");
   linger_at_wreck(&student);
+  show_slate(&student);
   follow_the_stops(&student);
   debrief(&student);
 

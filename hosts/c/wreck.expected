@@ -5,6 +5,9 @@ First dive, to a wreck at 40 m, on air:
   After 15 min, the trip back takes 12:04, and the 5-minute tissue sets a ceiling of 6.3 m.
   After 20 min, the trip back takes 18:24, and the 5-minute tissue sets a ceiling of 7.4 m.
   After 25 min, the trip back takes 23:11, and the 5-minute tissue sets a ceiling of 7.9 m.
+  On leaving the wreck, the slate has 24:27 to the surface.
+     6.0 m for  9 min, for the 20-minute tissue.
+     3.0 m for 11 min, for the 20-minute tissue.
   Stop at  6.0 m for  8:27, for the 20-minute tissue.
   Stop at  3.0 m for 10:17, for the 20-minute tissue.
   Surfaced, and was never over a limit.
