@@ -10,7 +10,7 @@ import ./model/climb
 import ./model/fitting
 import ./model/limit { Limit, Slope, SurfaceLimit }
 import ./model/next_dive { BreakNeeded, NextDive, StaySeconds }
-import ./model/planner { Plan, Trap }
+import ./model/planner { Plan, Stop, Trap }
 import ./model/pressure { Depth, Mix, Move, MoveSeconds }
 import ./model/quickest
 import ./model/slate
@@ -407,6 +407,8 @@ export fn Diver.plan(self) -> Plan fails NoPlan {
     }
   }
 
+  claim if succeeds { planner.are_in_order(result.stops, @depth) }
+
   // Each stop names a row of the table, and with a second less that row wouldn't be ready to go on.
   claim if succeeds { planner.are_needed(@tissues, @depth, result.stops, @mix) }
 
@@ -446,6 +448,51 @@ export fn Diver.plan(self) -> Plan fails NoPlan {
 // can load a slow compartment, so wherever that would make a climb unsafe, the slate has the fewest
 // more minutes that make it safe, even at a level where the plan doesn't stop. Free it as a plan.
 export fn Diver.slate(self) -> Plan fails NoSlate {
+  claim if succeeds {
+    @is_within_limits()
+      and every held in @tissues { planner.keeps_limit(held, @depth, result.stops, 0, @mix) }
+  }
+
+  claim if succeeds {
+    planner.are_in_order(result.stops, @depth)
+      and every stop in result.stops { stop.seconds > 0 and stop.seconds % 60 == 0 }
+  }
+
+  // Every stop of the plan is on the slate, and is no shorter there.
+  claim if succeeds {
+    @plan() succeeds and slate.covers(result.stops, @plan().stops)
+  }
+
+  // Each stop is one of the plan's rounded up, or else with a minute less its row wouldn't be
+  // ready.
+  claim if succeeds {
+    slate.are_called_for(@tissues, @depth, result.stops, @plan().stops, @mix)
+  }
+
+  // Whenever it's safe to just round the plan's stops up, that's the slate.
+  claim every rounded: List<Stop> {
+    if @plan() succeeds
+        and slate.are_rounded_up(rounded, @plan().stops)
+        and every held in @tissues { planner.keeps_limit(held, @depth, rounded, 0, @mix) } {
+      succeeds and result.stops == rounded
+    }
+  }
+
+  claim if succeeds {
+    result.seconds_to_surface == @depth.ceil_div(150) + result.stops.sum(stop => stop.seconds)
+  }
+
+  claim (fails :no_plan(_)) == not @plan() succeeds
+  claim if fails :no_plan(reason) { @plan() fails given and given == reason }
+
+  // As with a plan, a trap takes a surface limit below the nitrogen in the mix at 3 metres.
+  claim if @is_within_limits()
+      and every held in @tissues { held.limit.at_surface * 10 >= @mix * 13 } {
+    succeeds
+  }
+
+  claim terminates
+
   plan = @plan() catch reason { fail :no_plan(reason) }
   slate.from_plan(plan.stops, @tissues, @depth, @mix) catch trap { fail :trapped(trap) }
 }

@@ -110,6 +110,15 @@ pub spec fn begins_with_wait(stops: [Stop], from: Depth) -> Bool {
   stops.first() is some(stop) and stop.depth_mm == from
 }
 
+// Whether the stops are under water and go strictly up, each at a level or at the present depth.
+pub spec fn are_in_order(stops: [Stop], from: Depth) -> Bool {
+  every at, stop in stops {
+    0 < stop.depth_mm <= from
+      and (stop.depth_mm % stop_spacing == 0 or stop.depth_mm == from)
+      and (at == 0 or stop.depth_mm < stops[at - 1].depth_mm)
+  }
+}
+
 pub fn plan(start: [Tissue], from: Depth, mix: Mix) -> Plan fails Trap {
   spec student = Snapshot { tissues: start, depth: from, mix }
 
@@ -123,6 +132,7 @@ pub fn plan(start: [Tissue], from: Depth, mix: Mix) -> Plan fails Trap {
     }
   }
 
+  claim if succeeds { are_in_order(result.stops, from) }
   claim if succeeds { are_needed(start, from, result.stops, mix) }
   claim if succeeds {
     result.seconds_to_surface == from.ceil_div(climb.speed) + result.stops.sum(stop => stop.seconds)
@@ -151,6 +161,7 @@ pub fn plan(start: [Tissue], from: Depth, mix: Mix) -> Plan fails Trap {
 
     // Only the first stop can be between two levels.
     invariant depth % stop_spacing == 0 or depth == from
+    invariant are_in_order(stops, from) and (stops.is_empty() or depth < depth_after(from, stops))
 
     // The total already counts the climbs that are still to come.
     invariant quickest.reaches(
