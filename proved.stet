@@ -5,21 +5,30 @@ import ./ascent { Diver }
 import ./model/climb
 import ./model/fitting
 import ./model/next_dive { NextDive }
-import ./model/planner
+import ./model/planner { Plan }
 import ./model/pressure { Depth, Move, MoveSeconds }
 import ./model/quickest
 import ./model/snapshot
 import ./model/time_left { Allowance }
 import ./model/tissue
 
+// The stops that the student is given, from the slate or from the plan, or none if it's refused.
+fn stops_given(diver: Diver, is_slate: Bool) -> Plan? {
+  if is_slate {
+    some(diver.slate()) catch _ { none }
+  } else {
+    some(diver.plan()) catch _ { none }
+  }
+}
+
 // A student who follows the stops reaches the surface, and no second on the way ends over a limit.
 // Every such second would have changed the record (a_second_over_a_limit_is_told). The simulator
-// may fast-forward each climb and stop, or animate them.
-pub fn following_the_stops_is_safe(start: Diver, is_animated: Bool) -> Bool {
+// may take the stops from a plan or a slate, and fast-forward each climb and stop or animate them.
+pub fn following_the_stops_is_safe(start: Diver, is_slate: Bool, is_animated: Bool) -> Bool {
   claim succeeds and result
   claim terminates
 
-  plan = start.plan() catch _ { return true }
+  plan = stops_given(start, is_slate) else return true
   var diver = copy start
   for at, stop in plan.stops {
     invariant diver.is_within_limits() and diver.breach() == start.breach()
@@ -95,11 +104,11 @@ fn animate_stay(edit diver: Diver, seconds: Int) {
 // So it is for a simulator that works out its own depths. It may pace each climb as it likes, if
 // the student rises 0 to 150 mm in each second, and arrives when a climb at full speed would.
 // `wishes` has the depth that it would like, by the stop that's ahead and the seconds left.
-pub fn any_pace_is_safe(start: Diver, wishes: Map<(Int, Int), Int>) -> Bool {
+pub fn any_pace_is_safe(start: Diver, is_slate: Bool, wishes: Map<(Int, Int), Int>) -> Bool {
   claim succeeds and result
   claim terminates
 
-  plan = start.plan() catch _ { return true }
+  plan = stops_given(start, is_slate) else return true
 
   // The guide makes the trip that was planned, and never has less nitrogen than the student.
   var diver = copy start, guide = copy start
@@ -242,6 +251,48 @@ pub fn asking_every_second_is_safe(start: Diver) -> Bool {
   }
 
   diver.depth_mm() == 0 and diver.is_within_limits() and diver.breach() == start.breach()
+}
+
+// A student who follows the slate surfaces after just the time that it shows.
+pub fn slate_takes_the_time_shown(start: Diver) -> Bool {
+  claim succeeds and result
+  claim terminates
+
+  slate = start.slate() catch _ { return true }
+  var diver = copy start, elapsed = 0
+  for at, stop in slate.stops {
+    invariant diver.depth == planner.depth_after(start.depth, slate.stops[..at])
+    invariant elapsed + diver.depth.ceil_div(150)
+      == start.depth.ceil_div(150) + slate.stops[..at].sum(made => made.seconds)
+
+    elapsed += timed_ascent(edit diver, stop.depth_mm)
+    diver.stay(stop.seconds)
+    elapsed += stop.seconds
+  }
+
+  elapsed += timed_ascent(edit diver, 0)
+  diver.depth_mm() == 0 and elapsed == slate.seconds_to_surface
+}
+
+// Climbs a second at a time, as Diver.ascend_to does (ascent_is_exact), and counts the seconds.
+fn timed_ascent(edit diver: Diver, to: Depth) -> Int {
+  spec from = (old diver).depth
+
+  proved require to == diver.depth or (to < diver.depth and to % 3000 == 0)
+
+  claim succeeds and diver.depth == to and result == from.ceil_div(150) - to.ceil_div(150)
+  claim terminates
+
+  var seconds = 0
+  while diver.depth_mm() > to {
+    invariant diver.depth >= to and seconds == from.ceil_div(150) - diver.depth.ceil_div(150)
+    decreases diver.depth
+
+    diver.move_to(diver.next_ascent_depth_mm(), 1)
+    seconds += 1
+  }
+
+  seconds
 }
 
 // One move gives exactly the loading and the record of playing it second by second. It may be a
