@@ -126,13 +126,6 @@ pub fn any_pace_is_safe(start: Diver, is_slate: Bool, wishes: Map<(Int, Int), In
       planner.keeps_limit_up_to(held, start.depth, plan.stops, 0, start.mix, at)
     }
 
-    prove planner.keeps_limit(
-      start.tissues[0],
-      start.depth,
-      plan.stops[..at],
-      stop.depth_mm,
-      start.mix,
-    )
     prove stop.depth_mm <= guide.depth and guide.can_climb(stop.depth_mm)
     climb_at_own_pace(edit diver, edit guide, stop.depth_mm, wishes)
     stay_together(edit diver, edit guide, stop.seconds)
@@ -285,7 +278,6 @@ fn timed_ascent(edit diver: Diver, to: Depth) -> Int {
 
   var seconds = 0
   while diver.depth_mm() > to {
-    invariant diver.depth >= to and seconds == from.ceil_div(150) - diver.depth.ceil_div(150)
     decreases diver.depth
 
     diver.move_to(diver.next_ascent_depth_mm(), 1)

@@ -28,7 +28,7 @@ pub spec fn covers(shown: [Stop], planned: [Stop]) -> Bool {
   }
 }
 
-// Whether a stop's row, arriving with these tissues, couldn't leave a minute before its end.
+// Whether a tissue that arrives at a stop still couldn't leave it a minute before its end.
 spec fn needs_last_minute(arrived: Tissue, stop: Stop, mix: Mix) -> Bool {
   depth = stop.depth_mm
   nearly_done = arrived.after_stay(pressure.inhaled(depth, depth, mix), stop.seconds - 60)
@@ -55,6 +55,7 @@ pub spec fn are_called_for(
   needs_last_minute(climb.after(left, depth_after(from, earlier), stop.depth_mm, mix), stop, mix)
 }
 
+// The planned stops rounded up, with a minute more wherever the next climb wouldn't be safe yet.
 pub fn from_plan(planned: [Stop], start: [Tissue], from: Depth, mix: Mix) -> Plan fails Trap {
   proved require planner.are_in_order(planned, from) and every stop in planned { stop.seconds > 0 }
 
@@ -107,7 +108,8 @@ pub fn from_plan(planned: [Stop], start: [Tissue], from: Depth, mix: Mix) -> Pla
     // No planned stop has been passed.
     invariant 0 <= made <= planned.size and covers(stops, planned[..made])
     invariant made == planned.size or planned[made].depth_mm <= depth
-    invariant are_called_for(start, from, stops, planned, mix)
+
+    // If just rounding up is safe, nothing has been added.
     invariant if is_safe { stops == rounded[..made] }
     decreases depth
 
@@ -181,7 +183,6 @@ proof fn is_ready_on_the_way(
 
   next: Depth = if made < stops.size { stops[made].depth_mm } else { 0 }
   if made < stops.size { planner.keeps_limit_up_to(held, from, stops, 0, mix, made) }
-  prove planner.keeps_limit(held, from, stops[..made], next, mix)
   climb.splits(left, last, depth, next, mix)
   climb.splits(here, depth, planner.level_above(depth), next, mix)
 }
@@ -230,10 +231,6 @@ fn wait_until_safe(
     invariant tissues.size == start.size
       and every row, held in start { tissues[row] == after_stop(held, stop, depth, mix) }
     invariant stop == least or is_lengthened(start, stop, least, depth, mix)
-    invariant stop == least or any held in start {
-      not climb.keeps_limit(after_stop(held, least, depth, mix), depth, level, mix)
-    }
-
     decreases unsettled(tissues, inhaled)
 
     compartment = planner.row_to_wait_for(tissues, depth, level, mix) else return stop
@@ -242,9 +239,7 @@ fn wait_until_safe(
     prove tissues[compartment].nitrogen != inhaled
 
     waited = stop?.seconds else 0
-    spec before = unsettled(tissues, inhaled)
     wait(edit tissues, inhaled, minute)
-    prove unsettled(tissues, inhaled) < before
     prove every row, held in start {
       tissues[row] == held.after_stay(inhaled, waited + minute)
     } by {
