@@ -22,6 +22,7 @@ what it prints. It checks every answer, so start from there. `out/ascent.h` desc
 | `stay(seconds)` | Stays at one depth. At depth 0 it's a surface break |
 | `ceiling()` | The shallowest allowed depth, and the compartment that sets it |
 | `plan()` | The stops, each with its compartment, and the time to the surface. Free it with `ascent_drop_Plan` |
+| `slate()` | The same in whole minutes, for the student to write down. Free it with `ascent_drop_Plan` too |
 | `ascend_to(depth_mm)` | Goes up at the speed that plans assume. `next_ascent_depth_mm()` gives each second's depth, for animation |
 | `time_left(allowance_seconds)` | How long the student may stay here before the stops add up to more than that |
 | `break_needed(depth_mm, descent_seconds, stay_seconds)` | How long a student at the surface has to wait for that dive to need no stops |
@@ -37,6 +38,24 @@ There are four ways to follow a plan. After anything else, even a longer stop, a
   150 mm in a second, and take the climb's height divided by that, rounded up, in seconds.
 - Ask for a plan every second, and it counts down. Wait a second if its first stop is at the present
   depth, and otherwise go up for a second.
+
+## The slate
+`slate` gives the plan's stops, each rounded up to whole minutes. Its times are still in seconds, and
+its climbs aren't rounded. A stop's time starts on arriving, or now if it's at the present depth.
+Follow it in any of the first three ways above. Asking again rounds what's then left, so a slate
+doesn't count down.
+
+Don't round a plan yourself. Slow compartments go on filling during the extra seconds of a deep stop,
+so the rounded stops can take a student over a limit. Only where a climb wouldn't be safe, the slate
+adds a minute at a time until it is, even at a level where the plan has no stop. That stop then names
+the row that needs its last minute.
+
+| It fails with | When |
+|-|-|
+| `no_plan` | There's no plan. It holds `plan`'s reason |
+| `trapped` | There's a plan, but whole minutes would lead to a trap, whose depth and row it holds. The plan is still safe to follow |
+
+A slate takes up to about twice as long to work out as a plan.
 
 ## Looking ahead
 Neither question changes the student. A number out of range is refused first, with a reason that
@@ -116,6 +135,14 @@ calls are in ascent.stet, and the laws about several calls are in proved.stet.
   less, or a shallower ceiling.
 - **The ceiling** is the shallowest depth within every limit, and it names the first compartment that
   sets it.
+- **The slate.** A student who follows it in any of the first three ways reaches the surface, is
+  within every limit at the end of every second, and takes just the time that it shows. Its stops are
+  whole minutes, deepest first, and every stop of the plan is there and is no shorter. If just
+  rounding the plan up leaves every climb safe, that's the slate, rows and all. Any other stop names a
+  row that wouldn't be ready with a minute less.
+- **No slate.** Asking always ends. It gives `no_plan`, with `plan`'s reason, exactly when there's no
+  plan. It gives `trapped` only if just rounding up isn't safe, and a surface limit is below the mix's
+  nitrogen at 3 m.
 - **The time left.** A student who leaves at any second within it has a plan within the allowance.
   A number counts down with the stay, and one second more doesn't fit. `already_over` is given exactly
   when the present plan doesn't fit. The row, and the reason for no plan, are those that `plan` gives.
@@ -123,7 +150,7 @@ calls are in ascent.stet, and the laws about several calls are in proved.stet.
   `needs_stops_when_rested` is given exactly when a fresh student couldn't make the dive. The row is
   the first that needs the whole break, or that rules the dive out.
 - **A copy** equals its original. The compiler sees to it that the two share nothing, and that asking
-  ahead only reads the student.
+  ahead, or for the slate, only reads the student.
 - **Bad input.** A depth, time, mix or allowance is refused exactly when it's out of range, and the
   student is then unchanged. The two questions give the reasons that are described above.
 
@@ -138,6 +165,8 @@ breathed and never past it. They don't show that it gets there at the right rate
 - That the exported speed and ranges are the ones given above.
 - Which row a stop names when several are ready in the same second, and which one `trapped` names
   when several never clear. Both are compared with a slow, plain search.
+- That a slate's `trapped` is a real trap, with the right depth and row, and which row a stop with
+  added minutes names when several need them. These are compared with a slow, plain search too.
 - That the list of stops counts down as the time does.
 - That a steady climb is still safe if its seconds are rounded down.
 - That a trap is reported without a long rehearsal.
@@ -148,6 +177,6 @@ breathed and never past it. They don't show that it gets there at the right rate
   out of memory aborts.
 
 ## What's checked as it runs
-The library aborts if a half-time has no rate, or if the seconds in a plan, a break or the record
-reach 2^63. A test tries every half-time, and those seconds are worked out one at a time, so no run
-gets that far.
+The library aborts if a half-time has no rate, or if the seconds in a plan, a slate, a break or the
+record reach 2^63. A test tries every half-time, and those seconds are worked out one at a time, so
+no run gets that far.
