@@ -42,5 +42,5 @@
 - If several of a next dive's numbers are out of range, the reason is the first of its depth, its
   descent and its stay.
 - A slate's stop that has minutes added names the first row that isn't ready a minute before its end.
-- A slate's `trapped` names the first row that isn't ready, at the first whole minute from the end of
-  the rounded stop when that row is one that never will be.
+- A slate's `trapped` looks at the rows when the rounded stop ends, and after each added minute. It
+  names the first row that isn't ready, as soon as that's one that never will be.

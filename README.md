@@ -55,7 +55,8 @@ the row that needs its last minute.
 | `no_plan` | There's no plan. It holds `plan`'s reason |
 | `trapped` | There's a plan, but whole minutes would lead to a trap, whose depth and row it holds. The plan is still safe to follow |
 
-A slate takes up to about twice as long to work out as a plan.
+A slate makes a plan and then rehearses its own stops. That took 1.1 to 1.5 times as long as the plan
+alone, from a class's dive to the largest, and takes longer if a tight limit adds hours.
 
 ## Looking ahead
 Neither question changes the student. A number out of range is refused first, with a reason that
@@ -90,10 +91,10 @@ half-time was 90 minutes or longer. At the ends of the ranges, both took under a
 - **Water.** The surface is at 1 bar, and every 10 m adds 1 more. There's no water vapor or altitude.
 - **Limits.** A compartment may hold `surface_limit_mbar`, plus `limit_mbar_per_metre` for each metre.
 - **Surface breaks.** At depth 0 the student breathes air, whatever is in the tank.
-- **Stops** are at multiples of 3 m, or where the student is if the next level isn't safe yet. Each
-  lasts the fewest whole seconds that make the next climb safe. Climbs are at 9 m a minute, and their
-  first second is cut short at a multiple of 150 mm. A climb counts as safe only if it has a second
-  to spare: each of its depths has to be allowed a second before the student gets there, too.
+- **Stops** are at multiples of 3 m, or where the student is if the next level isn't safe yet. In a
+  plan, each lasts the fewest whole seconds that make the next climb safe. Climbs are at 9 m a minute,
+  and their first second is cut short at a multiple of 150 mm. A climb counts as safe only if it has a
+  second to spare: each of its depths has to be allowed a second before the student gets there, too.
 - **Rounding.** Ceilings go to the next deeper millimetre, and loadings up to the next microbar.
 - **A missed stop** counts once the student is above the ceiling. `plan` then fails with
   `above_ceiling`, which says how deep to go, and plans again once every limit is met. Nitrogen is
