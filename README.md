@@ -30,7 +30,8 @@ what it prints. It checks every answer, so start from there. `out/ascent.h` desc
 | `breach()` | The time spent over a limit, and the worst moment |
 | `depth_mm()`, `loading(row)` | The depth, and one compartment's nitrogen and limit, for graphs |
 
-There are four ways to follow a plan. After anything else, even a longer stop, ask again.
+There are four ways to follow a plan, and each starts at once. After anything else, even a late start,
+a slower climb or a longer stop, ask again.
 - Call `ascend_to` and `stay` for each stop, and then `ascend_to(0)`.
 - Animate that, with `move_to(next_ascent_depth_mm(), 1)` for each second of a climb. It lands on
   every stop. For any other target, use the deeper of the target and `next_ascent_depth_mm()`.
@@ -83,9 +84,10 @@ every second of the stay. It fails with `under_water` unless the student is at t
 | `needs_stops_when_rested` | A fresh student couldn't make the dive | The first that rules it out alone |
 
 With 16 compartments, dives to 60 m and allowances up to an hour, `time_left` typically took 4 ms,
-and about 50 ms at worst. It makes at most one whole plan, so it's slower where that is. `break_needed`
-typically took under 1 ms, and up to 80 ms for a dive of a day or more. That rose to 0.3 s when every
-half-time was 90 minutes or longer. At the ends of the ranges, both took under a second.
+and 0.15 s at worst. It's slower where planning is, and where the stops hover just under the
+allowance: one such dive, with 16 hours of stops, took 15 s. `break_needed` typically took under 1 ms,
+and up to 80 ms for a dive of a day or more. That rose to 0.3 s when every half-time was 90 minutes or
+longer, and stayed under a second at the ends of the ranges.
 
 ## The model
 - **Water.** The surface is at 1 bar, and every 10 m adds 1 more. There's no water vapor or altitude.
@@ -112,20 +114,24 @@ about 20 s with the slowest half-times and tight limits.
 ## What's proved
 These hold for every table and dive, in the model's own steps of one second. The claims on single
 calls are in ascent.stet, and the laws about several calls are in proved.stet.
+
+A plan or a slate is only proved safe for a student who leaves at once, keeps the same mix and follows
+it exactly. Whole minutes give no margin, so leaving a few seconds late can break a limit.
 - **The table.** It's accepted exactly when it has rows and they're all in range. Each compartment
   gets its own row's half-time and limit, and no call changes them. `loading` shows the nitrogen and
   the limit that the proofs below speak of, and its rounding never hides or invents a broken limit.
 - **The stops.** A student who follows a plan in any of the four ways above reaches the surface, and
   is within every limit at the end of every second, counting the gas absorbed on the way. Waiting at
   any depth never takes a student over a limit.
-- **The row at a stop** is in the table, and with a second less it wouldn't be ready for the climb.
-- **The countdown.** The time to the surface is the sum of the stops and of climbing at 9 m a minute.
-  It's that of a student who waits only while the climb to the next level is unsafe. One who asks
+- **The row at a plan's stop** is in the table, and wouldn't be ready to go up a second sooner.
+- **The countdown.** A plan's time to the surface is its stops plus the climbing at 9 m a minute. It
+  has no waiting except while the climb to the next level is unsafe. A student who follows it by asking
   every second gets a plan each time, with one second less, and surfaces just when the first plan said.
 - **No plan.** Planning always ends. It gives `above_ceiling`, with the true ceiling, exactly when a
-  limit is broken. Otherwise there's a plan, unless a surface limit is below the mix's nitrogen at
-  3 m. If it gives `trapped`, a student who climbs to the next level whenever that's safe gets to
-  that depth and never leaves it, and from some time on the row that's named is never ready.
+  limit is broken. It gives `trapped` only if a surface limit is below the mix's nitrogen at 3 m.
+  Otherwise there's a plan.
+- **A plan's trap.** A student who climbs a level whenever that's safe reaches the trap's depth, and
+  is stuck there for good. The row that's named ends up never being ready for the next level.
 - **Fast-forwarding.** One long move, stay or ascent gives exactly the loading and the record of
   playing it second by second.
 - **The record.** `breach` counts every second that ends over a limit, and no other, even in the
@@ -134,19 +140,21 @@ calls are in ascent.stet, and the laws about several calls are in proved.stet.
 - **Repeat dives.** A surface break is that many seconds of breathing air, and nothing else. Of two
   students who make the same dive, one who starts with more nitrogen in every compartment never has
   less, or a shallower ceiling.
-- **The ceiling** is the shallowest depth within every limit, and it names the first compartment that
-  sets it.
+- **The ceiling** is the shallowest depth within every limit for the nitrogen that's held now, and it
+  names the first compartment that sets it. It leaves out gas absorbed on the way up, so climbing to
+  it can break a limit. Even with a ceiling of 0, ask `plan` whether there are stops.
 - **The slate.** A student who follows it in any of the first three ways reaches the surface, is
-  within every limit at the end of every second, and takes just the time that it shows. Its stops are
-  whole minutes, deepest first, and every stop of the plan is there and is no shorter. If just
-  rounding the plan up leaves every climb safe, that's the slate, rows and all. Any other stop names a
-  row that wouldn't be ready with a minute less.
+  within every limit at the end of every second, and takes just the time that it shows.
+- **The slate's stops** are whole minutes, deepest first, and every stop of the plan is there and is
+  no shorter. If just rounding the plan up leaves every climb safe, that's the slate, rows and all.
+  Where it adds more minutes, or a stop, the row that it names wouldn't be ready a minute sooner.
 - **No slate.** Asking always ends. It gives `no_plan`, with `plan`'s reason, exactly when there's no
   plan. It gives `trapped` only if just rounding up isn't safe, and a surface limit is below the mix's
   nitrogen at 3 m.
-- **The time left.** A student who leaves at any second within it has a plan within the allowance.
-  A number counts down with the stay, and one second more doesn't fit. `already_over` is given exactly
-  when the present plan doesn't fit. The row, and the reason for no plan, are those that `plan` gives.
+- **The time left.** A student who leaves at any second within it has a plan within the allowance,
+  though the slate may be longer. A `countdown` goes down by just the seconds stayed, and the second
+  after it ends doesn't fit. `already_over` is given exactly when there's a plan now and it doesn't
+  fit. The row, and the reason for no plan, are those that `plan` gives.
 - **The break.** The one that's told is enough, and so is every longer one, and no shorter one is.
   `needs_stops_when_rested` is given exactly when a fresh student couldn't make the dive. The row is
   the first that needs the whole break, or that rules the dive out.
