@@ -3,7 +3,7 @@
 import ../ascent { Ceiling, Diver }
 import ../model/planner { Plan, Stop, Trap }
 import ../model/pressure { Depth }
-import ./students { descended, diver_with, lookout }
+import ./students { descended, diver_with, lesson, lookout }
 
 // Each stop is a depth, its seconds and its row.
 fn trip(stops: [(Depth, Int, Size)], seconds_to_surface: Int) -> Plan {
@@ -95,7 +95,6 @@ fn goes_over_a_limit(start: Diver, stops: [Stop]) -> Bool {
 }
 
 test "a minute is added where just rounding up would take the student over a limit" {
-  lesson = [(300, 2600, 160), (1200, 1900, 130), (4800, 1450, 110)]
   diver = stayed(descended(lesson, 60_000, 120), 918)
   expect diver.plan()
     == trip([(12_000, 6, 0), (9000, 325, 1), (6000, 536, 1), (3000, 658, 2)], 1925)

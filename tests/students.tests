@@ -1,4 +1,4 @@
-// Students for the tests of looking ahead. All of the numbers are invented.
+// Students for the tests in this folder. All of the numbers are invented.
 
 import ../ascent { Compartment, Diver }
 
@@ -6,6 +6,7 @@ pub const day = 86_400
 
 // Each row is a half-time in seconds, a surface limit in mbar, and mbar for each metre.
 pub const lookout: [(Int, Int, Int); 3] = [(300, 2900, 180), (1200, 1900, 140), (4800, 1500, 115)]
+pub const lesson: [(Int, Int, Int); 3] = [(300, 2600, 160), (1200, 1900, 130), (4800, 1450, 110)]
 
 pub fn diver_with(rows: [(Int, Int, Int)]) -> Diver {
   Diver.new(rows.map(row => Compartment {

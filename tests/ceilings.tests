@@ -1,0 +1,85 @@
+// Tries the ceiling, using only what the simulator can call.
+
+import ../ascent { Breach, Ceiling, Diver }
+import ./students { descended, lesson }
+
+fn lingered(rows: [(Int, Int, Int)], depth: Int, seconds: Int) -> Diver {
+  var diver = descended(rows, depth, 120)
+  diver.stay(seconds)
+  diver
+}
+
+// Each is a depth and its seconds.
+fn stops(diver: Diver) -> List<(Int, Int)> {
+  diver.plan().stops.map(stop => (Int(stop.depth_mm), stop.seconds))
+}
+
+// A student who has made the lesson's first dive, rested for 10 minutes, and gone down again.
+fn on_repeat_dive(depth: Int) -> Diver {
+  var diver = lingered(lesson, 40_000, 1500)
+  for (level, seconds) in stops(diver) + [(0, 600)] {
+    diver.ascend_to(level)
+    diver.stay(seconds)
+  }
+
+  diver.move_to(depth, 120)
+  diver
+}
+
+fn record_at_ceiling(start: Diver) -> Breach? {
+  var diver = start.copy()
+  diver.ascend_to(diver.ceiling().depth_mm)
+  diver.stay(600)
+  diver.breach()
+}
+
+test "a student on a repeat dive can go up to the ceiling" {
+  var diver = on_repeat_dive(30_000)
+  diver.stay(300)
+  expect record_at_ceiling(diver) is none
+  expect diver.ceiling() == Ceiling { depth_mm: 112, compartment: 2 }
+  expect stops(diver) == [(3000, 199)]
+}
+
+test "a student on a deep first dive can go up to the ceiling" {
+  diver = lingered(lesson, 60_000, 150)
+  expect record_at_ceiling(diver) is none
+  expect diver.ceiling() == Ceiling { depth_mm: 954, compartment: 0 }
+}
+
+test "a row that fills on the way up can set the ceiling, though another needs more depth now" {
+  var diver = on_repeat_dive(30_000)
+  diver.stay(420)
+  expect diver.ceiling() == Ceiling { depth_mm: 374, compartment: 2 }
+}
+
+test "the ceiling leaves the surface in the second that the plan gets a stop" {
+  var diver = lingered(lesson, 54_000, 171)
+  expect diver.ceiling() == Ceiling { depth_mm: 0, compartment: none } and stops(diver).is_empty()
+  diver.stay(1)
+  expect diver.ceiling() == Ceiling { depth_mm: 4, compartment: 0 } and stops(diver) == [(3000, 1)]
+  diver.stay(8)
+  expect diver.ceiling() == Ceiling { depth_mm: 156, compartment: 0 }
+}
+
+test "the ceiling gives no credit for nitrogen that would be breathed out on the way" {
+  var diver = lingered(lesson, 54_000, 180)
+  diver.ascend_to(30_000)
+  expect diver.ceiling() == Ceiling { depth_mm: 2792, compartment: 0 }
+}
+
+test "the first of two rows that rule out the same climb is the one that's named" {
+  diver = lingered([lesson[2], lesson[0], lesson[0]], 54_000, 180)
+  expect diver.ceiling() == Ceiling { depth_mm: 156, compartment: 1 }
+}
+
+test "a student over a limit has one ceiling, on the display, from planning and in the record" {
+  var diver = lingered(lesson, 40_000, 1500)
+  expect diver.ceiling() == Ceiling { depth_mm: 7899, compartment: 0 }
+
+  diver.ascend_to(0)
+  ceiling = Ceiling { depth_mm: 5527, compartment: 1 }
+  expect diver.ceiling() == ceiling
+  expect diver.plan() fails :above_ceiling(given) and given == ceiling
+  expect diver.breach() == Breach { seconds: 39, depth_mm: 0, ceiling }
+}
