@@ -374,6 +374,25 @@ pub fn a_second_over_a_limit_is_told(start: Diver, to: Depth) -> Bool {
     and diver.ceiling().depth_mm > to
 }
 
+// A student is above the ceiling exactly when the graph shows a compartment over its limit.
+pub fn above_the_ceiling_is_over_a_limit(diver: Diver) -> Bool {
+  claim result
+
+  (diver.depth_mm() < diver.ceiling().depth_mm) == shows_too_much(diver)
+}
+
+// A student within the limits can go straight up to the ceiling, or part of the way, and stay
+// there. No second ends over a limit, whether or not the climb is animated (ascent_is_exact).
+pub fn going_up_to_the_ceiling_is_safe(start: Diver, to: Depth, stayed: Int) -> Bool {
+  require start.ceiling().depth_mm <= to <= start.depth, stayed >= 0
+  claim succeeds and result
+
+  var diver = copy start
+  diver.ascend_to(to)
+  diver.stay(stayed)
+  diver.depth_mm() == to and diver.is_within_limits() and diver.breach() == start.breach()
+}
+
 // A surface break gives each compartment that many seconds of air, and does nothing else. Whatever
 // is in the tank, it can't take a compartment below what air would leave.
 pub fn surface_break_only_breathes_air(start: Diver, seconds: Int) -> Diver {

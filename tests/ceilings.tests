@@ -1,7 +1,7 @@
 // Tries the ceiling, using only what the simulator can call.
 
 import ../ascent { Breach, Ceiling, Diver }
-import ./students { descended, lesson }
+import ./students { Oxygen, Rows, Visits, descended, dive, hurt_by_climb, lesson, loading }
 
 fn lingered(rows: [(Int, Int, Int)], depth: Int, seconds: Int) -> Diver {
   var diver = descended(rows, depth, 120)
@@ -82,4 +82,51 @@ test "a student over a limit has one ceiling, on the display, from planning and 
   expect diver.ceiling() == ceiling
   expect diver.plan() fails :above_ceiling(given) and given == ceiling
   expect diver.breach() == Breach { seconds: 39, depth_mm: 0, ceiling }
+}
+
+// The first row that holds too much now for a depth, or would be hurt by the climb to it.
+fn first_against(diver: Diver, depth: Int) -> Size? {
+  var there = diver.copy()
+  there.move_to(depth, 1)
+  hurt = hurt_by_climb(diver, depth)
+  for row in 0..diver.tissues.size {
+    is_too_full = loading(diver, row).nitrogen_microbar > loading(there, row).limit_microbar
+    if is_too_full or hurt.has(row) { return row }
+  }
+
+  none
+}
+
+// Whether no row is against the ceiling, and it names the first that's against 1 mm shallower.
+fn has_right_ceiling(diver: Diver) -> Bool {
+  ceiling = diver.ceiling()
+  if first_against(diver, ceiling.depth_mm) is not none { return false }
+  if ceiling.depth_mm == 0 { return ceiling.compartment is none }
+
+  first_against(diver, ceiling.depth_mm - 1) is some(row) and ceiling.compartment == row
+}
+
+type Plunge = Int where 0 <= it <= 60_000
+
+test "the ceiling is the shallowest depth that a student can go up to" (
+  rows: Rows,
+  visits: Visits,
+  oxygen: Oxygen,
+  plunge: Plunge,
+) {
+  var diver = dive(rows, visits)
+  expect has_right_ceiling(diver)
+
+  // After a sudden descent, the rows go on filling on the way back up.
+  diver.set_mix(1000 - oxygen)
+  diver.move_to(diver.depth_mm() + plunge, 1)
+  expect has_right_ceiling(diver)
+}
+
+test "so it is all through the lesson's repeat dives" {
+  var diver = on_repeat_dive(each(12_000, 21_437, 30_000, 42_001))
+  for _ in 0..60 {
+    expect has_right_ceiling(diver) and record_at_ceiling(diver) is none
+    diver.stay(15)
+  }
 }

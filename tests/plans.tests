@@ -1,7 +1,8 @@
 // Tries plans and slates for generated tables and dives, using only what the simulator can call.
 
-import ../ascent { Compartment, Diver, Loading, NoPlan, NoSlate }
+import ../ascent { Compartment, Diver, NoPlan, NoSlate }
 import ../model/planner { Plan, Stop, Trap }
+import ./students { hurt_by_climb, is_over }
 
 // Short half-times keep the stops short. The limits go down to the least that's allowed.
 type HalfTime = Int where 1 <= it <= 600
@@ -38,37 +39,12 @@ fn dive(rows: Rows, visits: Visits) -> Diver {
   diver
 }
 
-fn loading(diver: Diver, row: Int) -> Loading {
-  diver.loading(row) else panic("the table has that row")
-}
-
-fn is_over(diver: Diver, row: Int) -> Bool {
-  held = loading(diver, row)
-  held.nitrogen_microbar > held.limit_microbar
-}
-
 fn first_over(diver: Diver, rows: Rows) -> Size? {
   for row in 0..rows.size {
     if is_over(diver, row) { return row }
   }
 
   none
-}
-
-// The rows that would be over their limits at any second of a climb, or if they got to that
-// second's depth a second early, in order.
-fn hurt_by_climb(start: Diver, rows: Rows, to: Int) -> List<Size> {
-  var diver = copy start, hurt = List<Size>()
-  while diver.depth_mm() > to {
-    before = copy diver
-    diver.move_to(diver.next_ascent_depth_mm(), 1)
-    for row in 0..rows.size {
-      is_early = loading(before, row).nitrogen_microbar > loading(diver, row).limit_microbar
-      if is_early or is_over(diver, row) { hurt.push_unique(row) }
-    }
-  }
-
-  hurt.sorted()
 }
 
 type Answer = plan(Plan) | no_plan(NoPlan)
@@ -84,7 +60,7 @@ fn plain_answer(start: Diver, rows: Rows) -> Answer {
     level = if depth_mm % 3000 == 0 { depth_mm - 3000 } else { depth_mm - depth_mm % 3000 }
     var stop: Stop? = none, seconds = 0, awaited: Size? = none
     loop {
-      hurt = hurt_by_climb(diver, rows, level)
+      hurt = hurt_by_climb(diver, level)
       compartment = hurt.first() else break
 
       // A trap names the row that's being waited for, which only changes once that row is ready.
@@ -227,7 +203,7 @@ fn slate_answer(diver: Diver) -> SlateAnswer {
 fn is_never_ready(start: Diver, rows: Rows, row: Size, level: Int) -> Bool {
   var diver = copy start
   diver.stay(Int.max_value())
-  hurt_by_climb(diver, rows, level).has(row)
+  hurt_by_climb(diver, level).has(row)
 }
 
 // The slow, obvious slate. At each level it waits whole minutes until it has waited as long as the
@@ -246,7 +222,7 @@ fn plain_slate(start: Diver, rows: Rows) -> SlateAnswer {
       if planned is some(least) and seconds < least.seconds {
         compartment = least.compartment
       } else {
-        compartment = hurt_by_climb(diver, rows, level).first() else break
+        compartment = hurt_by_climb(diver, level).first() else break
         if is_never_ready(diver, rows, compartment, level) {
           return :no_slate(:trapped(Trap { depth_mm, compartment }))
         }

@@ -1,6 +1,6 @@
-// Students for the tests in this folder. All of the numbers are invented.
+// Students for the tests in this folder, and ways to watch them. All of the numbers are invented.
 
-import ../ascent { Compartment, Diver }
+import ../ascent { Compartment, Diver, Loading }
 
 pub const day = 86_400
 
@@ -45,4 +45,29 @@ pub fn dive(rows: Rows, visits: Visits) -> Diver {
   }
 
   diver
+}
+
+pub fn loading(diver: Diver, row: Int) -> Loading {
+  diver.loading(row) else panic("the table has that row")
+}
+
+pub fn is_over(diver: Diver, row: Int) -> Bool {
+  held = loading(diver, row)
+  held.nitrogen_microbar > held.limit_microbar
+}
+
+// The rows that would be over their limits at any second of a climb, or if they got to that
+// second's depth a second early, in order.
+pub fn hurt_by_climb(start: Diver, to: Int) -> List<Size> {
+  var diver = copy start, hurt = List<Size>()
+  while diver.depth_mm() > to {
+    before = copy diver
+    diver.move_to(max(diver.next_ascent_depth_mm(), to), 1)
+    for row in 0..diver.tissues.size {
+      is_early = loading(before, row).nitrogen_microbar > loading(diver, row).limit_microbar
+      if is_early or is_over(diver, row) { hurt.push_unique(row) }
+    }
+  }
+
+  hurt.sorted()
 }
