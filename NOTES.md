@@ -14,8 +14,9 @@
    minute.
 2. Fast-forwarding my dive gives the same loading as playing it second by second.
 3. The nitrogen left from my last dive is still there in my next, less only what I breathed out.
-4. The ceiling that I'm shown is the shallowest depth within every limit, and it names the
-   compartment that sets it.
+4. The ceiling that I'm shown is the shallowest depth that's within every limit for the nitrogen that
+   I hold now, and that I can safely climb straight to, with a plan's second to spare. It names the
+   first row that rules out a millimetre shallower.
 5. If I go over a limit I'm told, even if it happened in the middle of a fast-forward.
 6. A bad number from the simulator is refused, and leaves my dive as it was.
 7. If I leave at any second within the time left that I was shown, I have a plan within my
@@ -26,6 +27,9 @@
     that depth.
 11. The time to the surface on my slate is just what the trip takes when I follow it.
 12. Asking for the slate never changes my dive or my record.
+13. If I'm within my limits and go straight up to the ceiling that I'm shown, at once and at the usual
+    speed, I never go over a limit.
+14. I'm above my ceiling exactly when I'm over a limit.
 
 ## Other rules
 - Time is in whole seconds. A simulator with faster frames reports once in each simulated second.

@@ -140,9 +140,11 @@ it exactly. Whole minutes give no margin, so leaving a few seconds late can brea
 - **Repeat dives.** A surface break is that many seconds of breathing air, and nothing else. Of two
   students who make the same dive, one who starts with more nitrogen in every compartment never has
   less, or a shallower ceiling.
-- **The ceiling** is the shallowest depth within every limit for the nitrogen that's held now, and it
-  names the first compartment that sets it. It leaves out gas absorbed on the way up, so climbing to
-  it can break a limit. Even with a ceiling of 0, ask `plan` whether there are stops.
+- **The ceiling** is the shallowest depth that's within every limit for the nitrogen held now, and
+  that it's safe to climb straight to. It names the first row that rules out a millimetre shallower.
+  A student is above it exactly when over a limit.
+- **Going up to the ceiling.** A student within the limits who calls `ascend_to` at once, for the
+  ceiling or any depth on the way, is within every limit at the end of every second, and can stay there.
 - **The slate.** A student who follows it in any of the first three ways reaches the surface, is
   within every limit at the end of every second, and takes just the time that it shows.
 - **The slate's stops** are whole minutes, deepest first, and every stop of the plan is there and is

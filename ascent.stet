@@ -82,9 +82,9 @@ pub data Loading {
 }
 
 pub data Ceiling {
-  // The shallowest depth at which every compartment is within its limit. 0 is the surface.
+  // The shallowest allowed depth, as Diver.ceiling describes it. 0 is the surface.
   depth_mm: Depth,
-  // The row that sets it, or the first of several. It's none if the surface is allowed.
+  // The first row that rules out a millimetre shallower. It's none if the surface is allowed.
   compartment: Size?,
 }
 
@@ -587,28 +587,51 @@ export fn Diver.loading(self, compartment: Int) -> Loading? {
   }
 }
 
-// The shallowest allowed depth, for the nitrogen that the student holds now. That changes on the
-// way up, so a ceiling of 0 doesn't mean that there are no stops.
+// The shallowest depth that's within every limit for the nitrogen held now, and that the student
+// can safely climb straight to, starting now on the present mix. The climb is that of
+// Diver.ascend_to, and is judged as a plan's are, with a second to spare. A student who is over a
+// limit has no climb to make, and the ceiling is then how deep to go for the nitrogen held now.
 export fn Diver.ceiling(self) -> Ceiling {
   claim every depth: Depth {
-    (depth >= result.depth_mm) == @tissues.all(held => held.tolerates(depth))
+    (depth >= result.depth_mm) == every held in @tissues { climb.allows(held, @depth, depth, @mix) }
   }
 
+  // It names the first row that rules out a millimetre shallower.
   claim (result.compartment is none) == (result.depth_mm == 0)
   claim if result.compartment is some(row) {
-    row < @tissues.size and @tissues[row].ceiling() == result.depth_mm
+    spec shallower = result.depth_mm - 1
+    row < @tissues.size
+      and not climb.allows(@tissues[row], @depth, shallower, @mix)
+      and every earlier in 0..row { climb.allows(@tissues[earlier], @depth, shallower, @mix) }
   }
 
-  // Of several that tie, it names the first.
+  claim if not @is_within_limits() {
+    result.seen_from(@depth) == watcher.sighting(@tissues, @depth)
+  }
+
+  claim terminates
+
+  if @is_within_limits() {
+    deepest(@tissues, held => climb.ceiling(held, @depth, @mix))
+  } else {
+    // No climb could set a ceiling below the student, and the record asks at every such second.
+    deepest(@tissues, held => held.ceiling())
+  }
+}
+
+// The deepest of the rows' ceilings, and the first row that has it.
+fn deepest(tissues: [Tissue], ceiling_of: pure fn(Tissue) -> Depth) -> Ceiling {
+  claim every held in tissues { ceiling_of(held) <= result.depth_mm }
+  claim (result.compartment is none) == (result.depth_mm == 0)
   claim if result.compartment is some(row) {
-    every earlier in 0..row { @tissues[earlier].ceiling() < result.depth_mm }
+    row < tissues.size
+      and ceiling_of(tissues[row]) == result.depth_mm
+      and every earlier in 0..row { ceiling_of(tissues[earlier]) < result.depth_mm }
   }
-
-  claim result.seen_from(@depth) == watcher.sighting(@tissues, @depth)
 
   var ceiling = Ceiling { depth_mm: 0, compartment: none }
-  for row, held in @tissues {
-    depth_mm = held.ceiling()
+  for row, held in tissues {
+    depth_mm = ceiling_of(held)
     if depth_mm > ceiling.depth_mm { ceiling = Ceiling { depth_mm, compartment: row } }
   }
 

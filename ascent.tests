@@ -298,10 +298,11 @@ test "a leaner mix shortens the trip back" {
   expect diver.plan().seconds_to_surface < on_air.seconds_to_surface
 }
 
-test "there can be a stop when the ceiling is the surface, for gas absorbed on the way up" {
+test "there can be a ceiling and a stop just for the gas that's absorbed on the way up" {
   var diver = Diver.new([row_of(5 * minute, 1500, 100)])
   diver.move_to(60_000, 1)
-  expect diver.ceiling().depth_mm == 0 and not diver.plan().stops.is_empty()
+  expect diver.tissues[0].tolerates(0)
+  expect diver.ceiling().depth_mm == 6015 and not diver.plan().stops.is_empty()
 
   var hasty = copy diver
   hasty.ascend_to(0)

@@ -440,6 +440,12 @@ pub fn leftover_nitrogen_never_helps(edit repeat: Diver, edit fresh: Diver, to: 
 
   repeat.move_to(to, 1)
   fresh.move_to(to, 1)
+
+  // The fuller student's ceiling is allowed for the other too.
+  spec ceiling = repeat.ceiling().depth_mm
+  prove every row, held in fresh.tissues { climb.allows(held, to, ceiling, fresh.mix) } by {
+    climb.less_is_no_worse(repeat.tissues[row], held, to, ceiling, fresh.mix)
+  }
 }
 
 // Whether the simulator is given a plan whose stops add up to no more than the allowance.

@@ -82,6 +82,24 @@ pub proof fn less_is_no_worse(more: Tissue, less: Tissue, from: Depth, to: Depth
   }
 }
 
+// If a climb is safe, so is one that ends deeper.
+proof fn shorter_is_no_worse(held: Tissue, from: Depth, deeper: Depth, to: Depth, mix: Mix) {
+  require to <= deeper, keeps_limit(held, from, to, mix)
+  decreases from
+  claim keeps_limit(held, from, deeper, mix)
+
+  if deeper < from {
+    next = one_second_up(from, to)
+    inhaled = pressure.inhaled(from, next, mix)
+    if deeper <= next {
+      shorter_is_no_worse(held.after_second(inhaled), next, deeper, to, mix)
+    } else {
+      // Ending this second deeper adds nitrogen, but it adds more to the limit.
+      tissue.gains_no_more_than_inhaled(held, pressure.inhaled(from, deeper, mix), inhaled)
+    }
+  }
+}
+
 pub fn is_safe(start: Tissue, from: Depth, to: Depth, mix: Mix) -> Bool {
   claim result == keeps_limit(start, from, to, mix)
 
@@ -98,4 +116,47 @@ pub fn is_safe(start: Tissue, from: Depth, to: Depth, mix: Mix) -> Bool {
   }
 
   true
+}
+
+// Whether a tissue is within its limit at `to` as it is now, and can safely climb straight there.
+pub spec fn allows(held: Tissue, from: Depth, to: Depth, mix: Mix) -> Bool {
+  held.tolerates(to) and keeps_limit(held, from, to, mix)
+}
+
+// The shallowest depth that a tissue allows, counting what it absorbs on the way there.
+pub fn ceiling(held: Tissue, from: Depth, mix: Mix) -> Depth {
+  claim every to: Depth { (to >= result) == allows(held, from, to, mix) }
+  claim terminates
+
+  top = shallowest_safe(held, from, held.ceiling(), mix)
+  prove every to: Depth { (to >= top) == allows(held, from, to, mix) } by {
+    if to >= top {
+      shorter_is_no_worse(held, from, to, top, mix)
+    } else if allows(held, from, to, mix) {
+      shorter_is_no_worse(held, from, top - 1, to, mix)
+    }
+  }
+
+  top
+}
+
+// How far a tissue can safely climb toward `goal`.
+fn shallowest_safe(held: Tissue, from: Depth, goal: Depth, mix: Mix) -> Depth {
+  claim result >= goal and keeps_limit(held, from, result, mix)
+  claim result == goal or not keeps_limit(held, from, result - 1, mix)
+  claim terminates
+
+  if is_safe(held, from, goal, mix) { return goal }
+
+  var too_shallow = goal, safe = from
+  while safe - too_shallow > 1 {
+    invariant goal <= too_shallow < safe
+    invariant keeps_limit(held, from, safe, mix) and not keeps_limit(held, from, too_shallow, mix)
+    decreases safe - too_shallow
+
+    middle = (too_shallow + safe) / 2
+    if is_safe(held, from, middle, mix) { safe = middle } else { too_shallow = middle }
+  }
+
+  safe
 }

@@ -34,6 +34,7 @@ pub spec fn Tissue.is_same_compartment(self, other: Tissue) -> Bool {
 
 pub fn Tissue.tolerates(self, depth: Depth) -> Bool { @nitrogen <= @limit.at(depth) }
 
+// The shallowest depth for the nitrogen that's held now. climb.ceiling counts the way there too.
 pub fn Tissue.ceiling(self) -> Depth {
   claim every depth: Depth { (depth >= result) == @tolerates(depth) }
 
@@ -154,6 +155,11 @@ pub proof fn move_keeps_order(more: Tissue, less: Tissue, move: Move, mix: Mix, 
 pub proof fn more_inhaled_is_more_held(held: Tissue, more: Nitrogen, less: Nitrogen) {
   require more >= less
   claim held.after_second(more).holds_at_least(held.after_second(less))
+}
+
+pub proof fn gains_no_more_than_inhaled(held: Tissue, more: Nitrogen, less: Nitrogen) {
+  require more >= less
+  claim held.after_second(more).nitrogen - held.after_second(less).nitrogen <= more - less
 }
 
 pub fn pass_second(edit tissues: List<Tissue>, inhaled: Nitrogen) {
