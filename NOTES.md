@@ -1,6 +1,11 @@
 # Notes
 
 ## Open questions
+- **Should the ceiling allow for a climb that's a fraction slower than `ascend_to`?** The ceiling is
+  safe at a full 150 mm a second, and is no deeper than that needs. One `move_to` with its seconds
+  rounded up is safe between stops, but can fall behind on the way to a ceiling. On the repeat dive in
+  tests/ceilings.tests, the ceiling is 112 mm, and `move_to(112, 200)` ends with 1 s over a limit.
+  Allowing for it would change the ceilings that the owner gave, so README.md and the header warn of it.
 - **May a slate have more than the plan's stops rounded up?** The ticket for the slate says only to
   round up, but that can break rule 1, since slow compartments go on filling during the extra seconds
   of a deep stop. With the lesson's table, descend to 60 m in 120 s and stay 918 s. The plan rounds to

@@ -20,7 +20,7 @@ what it prints. It checks every answer, so start from there. `out/ascent.h` desc
 | `set_mix(per_mille)` | Sets the nitrogen in the tank, which starts as air (790) |
 | `move_to(depth_mm, seconds)` | Moves at a steady speed, for one second or for many |
 | `stay(seconds)` | Stays at one depth. At depth 0 it's a surface break |
-| `ceiling()` | The shallowest allowed depth, and the compartment that sets it |
+| `ceiling()` | The shallowest depth that it's safe to go straight up to, and the compartment that sets it |
 | `plan()` | The stops, each with its compartment, and the time to the surface. Free it with `ascent_drop_Plan` |
 | `slate()` | The same in whole minutes, for the student to write down. Free it with `ascent_drop_Plan` too |
 | `ascend_to(depth_mm)` | Goes up at the speed that plans assume. `next_ascent_depth_mm()` gives each second's depth, for animation |
@@ -39,6 +39,18 @@ a slower climb or a longer stop, ask again.
   150 mm in a second, and take the climb's height divided by that, rounded up, in seconds.
 - Ask for a plan every second, and it counts down. Wait a second if its first stop is at the present
   depth, and otherwise go up for a second.
+
+## The ceiling
+The ceiling is the shallowest millimetre that's within every limit for the nitrogen held now, and
+that the student can safely climb straight to, starting now on the present mix. It names the first row
+that rules out a millimetre shallower. For a student who is over a limit, it's how deep to go for the
+nitrogen held now, and that's the ceiling in the record and in `above_ceiling`.
+
+To go up to it, start at once, and call `ascend_to`, animate that, or rise a full 150 mm in each second
+until you're there. A slower climb can break a limit. So can one `move_to` with its seconds rounded up,
+which is safe between stops, since it can fall behind on the way to a ceiling.
+
+With 16 compartments, `ceiling` took about 0.2 ms at 60 m, and 4 ms at worst at 300 m.
 
 ## The slate
 `slate` gives the plan's stops, each rounded up to whole minutes. Its times are still in seconds, and
@@ -143,8 +155,9 @@ it exactly. Whole minutes give no margin, so leaving a few seconds late can brea
 - **The ceiling** is the shallowest depth that's within every limit for the nitrogen held now, and
   that it's safe to climb straight to. It names the first row that rules out a millimetre shallower.
   A student is above it exactly when over a limit.
-- **Going up to the ceiling.** A student within the limits who calls `ascend_to` at once, for the
-  ceiling or any depth on the way, is within every limit at the end of every second, and can stay there.
+- **Going up to the ceiling.** A student within the limits who goes up to it, or part of the way, at
+  once and on the same mix, is within every limit at the end of every second. That holds for
+  `ascend_to`, for animating it, and for rising a full 150 mm in each second.
 - **The slate.** A student who follows it in any of the first three ways reaches the surface, is
   within every limit at the end of every second, and takes just the time that it shows.
 - **The slate's stops** are whole minutes, deepest first, and every stop of the plan is there and is

@@ -591,6 +591,10 @@ export fn Diver.loading(self, compartment: Int) -> Loading? {
 // can safely climb straight to, starting now on the present mix. The climb is that of
 // Diver.ascend_to, and is judged as a plan's are, with a second to spare. A student who is over a
 // limit has no climb to make, and the ceiling is then how deep to go for the nitrogen held now.
+//
+// To go up to it, start at once, and call Diver.ascend_to or rise a full ascent_mm_per_second in
+// each second. A slower climb can break a limit, even one Diver.move_to with its seconds rounded
+// up.
 export fn Diver.ceiling(self) -> Ceiling {
   claim every depth: Depth {
     (depth >= result.depth_mm) == every held in @tissues { climb.allows(held, @depth, depth, @mix) }

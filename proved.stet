@@ -166,28 +166,48 @@ fn climb_at_own_pace(
     left -= 1
     wish = wishes.get((to, left)) else 0
     depth = wish.clamp(max(diver.depth_mm() - 150, to), min(diver.depth_mm(), to + 150 * left))
-
-    spec more = pressure.inhaled(guide.depth, to + 150 * left, guide.mix)
-    spec less = pressure.inhaled(diver.depth, depth, diver.mix)
-    prove less <= more
-    prove every row, held in guide.tissues {
-      held.after_second(more).holds_at_least(diver.tissues[row].after_second(less))
-    } by {
-      tissue.second_keeps_order(held, diver.tissues[row], more)
-      tissue.more_inhaled_is_more_held(diver.tissues[row], more, less)
-    }
-
-    guide.move_to(guide.next_ascent_depth_mm(), 1)
-
-    // The guide is ready for where the student is about to be.
-    prove guide.depth == to + 150 * left and guide.can_climb(to) and guide.is_within_limits()
-    prove depth >= climb.one_second_up(guide.depth, to)
-    prove every held in guide.tissues { held.tolerates(climb.one_second_up(guide.depth, to)) }
-    prove every held in guide.tissues { held.tolerates(depth) }
-
-    diver.move_to(depth, 1)
-    prove holds_more(guide, diver)
+    rise_together(edit diver, edit guide, depth, to)
   }
+}
+
+// One second of the guide's climb to `to`, in which the student rises to `depth`. That's no deeper
+// than the guide gets, and at most a second ahead.
+fn rise_together(edit diver: Diver, edit guide: Diver, depth: Depth, to: Depth) {
+  spec start = old guide
+  spec reached = climb.one_second_up(start.depth, to)
+
+  proved require to < diver.depth <= guide.depth
+  proved require climb.one_second_up(reached, to) <= depth <= reached
+  proved require holds_more(guide, diver) and guide.can_climb(to)
+
+  claim succeeds and diver.depth == depth and guide.depth == reached
+  claim guide.is_climbing(start, to) and guide.can_climb(to) and guide.is_within_limits()
+  claim holds_more(guide, diver)
+  claim diver.is_within_limits() and diver.breach() == (old diver).breach()
+  claim terminates
+
+  next = max(guide.next_ascent_depth_mm(), to)
+
+  spec more = pressure.inhaled(guide.depth, next, guide.mix)
+  spec less = pressure.inhaled(diver.depth, depth, diver.mix)
+  prove less <= more
+  prove every row, held in guide.tissues {
+    held.after_second(more).holds_at_least(diver.tissues[row].after_second(less))
+  } by {
+    tissue.second_keeps_order(held, diver.tissues[row], more)
+    tissue.more_inhaled_is_more_held(diver.tissues[row], more, less)
+  }
+
+  guide.move_to(next, 1)
+
+  // The guide is ready for where the student is about to be.
+  prove guide.depth == next and guide.can_climb(to) and guide.is_within_limits()
+  prove depth >= climb.one_second_up(guide.depth, to)
+  prove every held in guide.tissues { held.tolerates(climb.one_second_up(guide.depth, to)) }
+  prove every held in guide.tissues { held.tolerates(depth) }
+
+  diver.move_to(depth, 1)
+  prove holds_more(guide, diver)
 }
 
 fn stay_together(edit diver: Diver, edit guide: Diver, seconds: Int) {
@@ -390,6 +410,31 @@ pub fn going_up_to_the_ceiling_is_safe(start: Diver, to: Depth, stayed: Int) -> 
   var diver = copy start
   diver.ascend_to(to)
   diver.stay(stayed)
+  diver.depth_mm() == to and diver.is_within_limits() and diver.breach() == start.breach()
+}
+
+// So it is for a simulator that works out its own depths, and rises a full 150 mm in each second
+// until it gets there.
+pub fn full_speed_to_the_ceiling_is_safe(start: Diver, to: Depth) -> Bool {
+  require start.ceiling().depth_mm <= to <= start.depth
+  claim succeeds and result
+  claim terminates
+
+  // The guide climbs as Diver.ascend_to does, and never has less nitrogen than the student.
+  var diver = copy start, guide = copy start
+  while diver.depth_mm() > to {
+    invariant diver.is_within_limits() and diver.breach() == start.breach()
+    invariant holds_more(guide, diver) and guide.can_climb(to)
+
+    // The student is never behind the guide, and is less than a second ahead.
+    invariant to <= diver.depth <= guide.depth
+    invariant diver.depth.ceil_div(150) == guide.depth.ceil_div(150)
+    decreases diver.depth
+
+    depth = max(diver.depth_mm() - 150, to)
+    rise_together(edit diver, edit guide, depth, to)
+  }
+
   diver.depth_mm() == to and diver.is_within_limits() and diver.breach() == start.breach()
 }
 

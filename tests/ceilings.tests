@@ -41,6 +41,18 @@ test "a student on a repeat dive can go up to the ceiling" {
   expect stops(diver) == [(3000, 199)]
 }
 
+// README.md warns of the second.
+test "a climb to the ceiling is safe at full speed, but may not be if it's a fraction slower" {
+  var diver = on_repeat_dive(30_000)
+  diver.stay(300)
+  var slower = diver.copy()
+  to = diver.ceiling().depth_mm
+
+  while diver.depth_mm() > to { diver.move_to(max(diver.depth_mm() - 150, to), 1) }
+  slower.move_to(to, (30_000 - to).ceil_div(150))
+  expect diver.breach() is none and slower.breach()?.seconds == 1
+}
+
 test "a student on a deep first dive can go up to the ceiling" {
   diver = lingered(lesson, 60_000, 150)
   expect record_at_ceiling(diver) is none
