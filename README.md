@@ -194,7 +194,7 @@ breathed and never past it. They don't show that it gets there at the right rate
 - That the list of stops counts down as the time does.
 - That a steady climb is still safe if its seconds are rounded down.
 - That a trap is reported without a long rehearsal.
-- That asking ahead is quick enough to show live.
+- That asking ahead, or for the ceiling, is quick enough to show live.
 - Which reason, and which row, a refused table, move, stay or mix gives.
 - That `breach` hands over the record's worst depth and row unaltered.
 - The calls from C. As with any C library, a freed handle or a false size isn't caught, and running

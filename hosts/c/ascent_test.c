@@ -374,6 +374,42 @@ static void test_slate_that_would_trap(void) {
   ascent_drop_Diver(&diver);
 }
 
+static void test_ceiling(void) {
+  const ascent_Compartment row = {.half_time_seconds = 300, .surface_limit_mbar = 2600, .limit_mbar_per_metre = 160};
+  ascent_Diver diver = new_diver(&row, 1);
+  MUST(ascent_Diver_move_to(&diver, 60000, 2 * MINUTE));
+  MUST(ascent_Diver_stay(&diver, 150));
+
+  ascent_Ceiling ceiling = ascent_Diver_ceiling(&diver);
+  CHECK(ceiling.depth_mm == 954 && ceiling.compartment.is_some && ceiling.compartment.value == 0);
+  MUST(ascent_Diver_ascend_to(&diver, ceiling.depth_mm));
+  CHECK(!ascent_Diver_breach(&diver).is_some);
+  ascent_drop_Diver(&diver);
+}
+
+// This is the most work: every row fills on the longest climb, and gets nearly to the top of it.
+static void test_ceiling_is_quick(void) {
+  ascent_Compartment table[16];
+  for (int row = 0; row < 16; row++) {
+    table[row] = (ascent_Compartment){
+      .half_time_seconds = 6 * HOUR - row * MINUTE,
+      .surface_limit_mbar = 1000,
+      .limit_mbar_per_metre = 100,
+    };
+  }
+
+  ascent_Diver diver = new_diver(table, 16);
+  MUST(ascent_Diver_move_to(&diver, ascent_max_depth_mm, 1));
+  clock_t began = clock();
+  for (int second = 0; second < MINUTE; second++) {
+    ascent_Ceiling ceiling = ascent_Diver_ceiling(&diver);
+    CHECK(ceiling.compartment.is_some && ceiling.compartment.value == 15);
+    MUST(ascent_Diver_stay(&diver, 1));
+  }
+  CHECK(is_live(began, MINUTE));
+  ascent_drop_Diver(&diver);
+}
+
 int main(void) {
   test_fast_forward();
   test_bad_input_does_not_abort();
@@ -388,5 +424,7 @@ int main(void) {
   test_break_needed_is_quick();
   test_slate();
   test_slate_that_would_trap();
+  test_ceiling();
+  test_ceiling_is_quick();
   puts("The C tests passed.");
 }
