@@ -37,7 +37,6 @@
 14. I'm above my ceiling exactly when I'm over a limit.
 
 ## Other rules
-- Time is in whole seconds. A simulator with faster frames reports once in each simulated second.
 - There's no helium. Whatever in a mix isn't nitrogen counts as oxygen.
 - A limit below the pressure of the water is refused, since a student could then break it just by
   waiting at a stop.

@@ -40,6 +40,17 @@ a slower climb or a longer stop, ask again.
 - Ask for a plan every second, and it counts down. Wait a second if its first stop is at the present
   depth, and otherwise go up for a second.
 
+## Four slips that give too few stops
+The library can't tell these from what was meant, so the simulator has to avoid them.
+- **A slate goes stale while it's copied.** It has no margin, so leaving even a few seconds late can
+  break a limit. Hold the clock while the student writes, and ask again after any change of mix.
+- **A frame's time counts as none.** Time is in whole seconds, and C turns `stay(1.0 / 60)` into
+  `stay(0)`, which loads nothing. Add up the frames, report whole seconds, and keep the remainder.
+- **A break at 1 mm is breathed from the tank.** On a mix with less nitrogen than air, that shortens the
+  next dive's stops. Only depth 0 is the surface, so report exactly 0 for a floating student.
+- **A diver's usual units are accepted,** so convert them first. A mix is its nitrogen in parts per
+  thousand, so "nitrox 32" is 680, and not 32 or 320. Half-times are in seconds, so 5 minutes is 300.
+
 ## The ceiling
 The ceiling is the shallowest millimetre that's within every limit for the nitrogen held now, and
 that the student can safely climb straight to, starting now on the present mix. It names the first row

@@ -44,7 +44,7 @@ export const air_per_mille: Int = pressure.air
 
 // One row of the instructor's table.
 pub data Compartment {
-  // From 1 to max_half_time_seconds.
+  // From 1 to max_half_time_seconds. It's in seconds, so 5 minutes is 300.
   half_time_seconds: Int,
   // The most nitrogen that it may hold at the surface, from 1000 to max_surface_limit_mbar.
   surface_limit_mbar: Int,
@@ -138,6 +138,9 @@ pub type Diver {
   claim every method { @has_kept_record(old self) }
 
 // A student who is at the surface, hasn't dived lately, and has air in the tank.
+//
+// Give half-times in seconds, so 5 minutes is 300. Minutes are accepted as seconds, and can give
+// too few stops.
 export fn Diver.new(compartments: [Compartment]) -> Diver fails BadTable {
   claim succeeds == (not compartments.is_empty() and every row in compartments { row.is_valid() })
   claim if succeeds {
@@ -172,6 +175,9 @@ export fn Diver.copy(self) -> Diver {
 
 // Sets the nitrogen in the tank, from 0 to 1000 parts per thousand. It's breathed from now on,
 // except at the surface, where the student breathes air.
+//
+// Divers name a mix by its oxygen, so convert it: "nitrox 32" is 680. Both 32 and 320 are accepted,
+// and give too few stops. After any change of mix, ask again for the slate, plan or ceiling.
 export fn Diver.set_mix(edit self, nitrogen_per_mille: Int) fails BadInput {
   claim succeeds == (0 <= nitrogen_per_mille <= 1000)
   claim self == if fails { old self } else { Diver { ..old self, mix: nitrogen_per_mille } }
@@ -182,6 +188,12 @@ export fn Diver.set_mix(edit self, nitrogen_per_mille: Int) fails BadInput {
 // Moves to a depth at a steady speed. After k of its seconds, the student is at
 // `from + (depth_mm - from) * k / seconds`, as C works that out in int64_t. A change of depth takes
 // from 1 to max_move_seconds, and a move to the present depth is a stay.
+//
+// C turns a frame's fraction of a second into 0, and a stay of 0 loads nothing, which gives too few
+// stops. Add up the frames, report whole seconds, and keep the remainder.
+//
+// Only depth 0 is the surface, so report exactly 0 for a floating student. A break at even 1 mm is
+// breathed from the tank, which can give the next dive too few stops.
 export fn Diver.move_to(edit self, depth_mm: Int, seconds: Int) fails BadInput {
   spec start = old self
   spec is_stay = depth_mm == start.depth
@@ -224,6 +236,12 @@ export fn Diver.move_to(edit self, depth_mm: Int, seconds: Int) fails BadInput {
 }
 
 // Stays at the present depth for 0 or more seconds. At depth 0, this is a surface break.
+//
+// C turns a frame's fraction of a second into 0, and a stay of 0 loads nothing, which gives too few
+// stops. Add up the frames, report whole seconds, and keep the remainder.
+//
+// Only depth 0 is the surface, so move a floating student to exactly 0 first. A break at even 1 mm
+// is breathed from the tank, which can give the next dive too few stops.
 export fn Diver.stay(edit self, seconds: Int) fails BadInput {
   spec start = old self
 
@@ -447,6 +465,9 @@ export fn Diver.plan(self) -> Plan fails NoPlan {
 // The plan's stops, rounded up to whole minutes, to be followed just as a plan is. A longer stop
 // can load a slow compartment, so wherever that would make a climb unsafe, the slate has the fewest
 // more minutes that make it safe, even at a level where the plan doesn't stop. Free it as a plan.
+//
+// A slate has no margin, so leaving even a few seconds late can break a limit. Hold the simulator's
+// clock while the student writes it down, and ask again after any change of mix.
 export fn Diver.slate(self) -> Plan fails NoSlate {
   claim if succeeds {
     @is_within_limits()
