@@ -6,12 +6,6 @@
   rounded up is safe between stops, but can fall behind on the way to a ceiling. On the repeat dive in
   tests/ceilings.tests, the ceiling is 112 mm, and `move_to(112, 200)` ends with 1 s over a limit.
   Allowing for it would change the ceilings that the owner gave, so README.md and the header warn of it.
-- **May a slate have more than the plan's stops rounded up?** The ticket for the slate says only to
-  round up, but that can break rule 1, since slow compartments go on filling during the extra seconds
-  of a deep stop. With the lesson's table, descend to 60 m in 120 s and stay 918 s. The plan rounds to
-  1, 6, 9 and 11 minutes, and a student who follows those surfaces over row 2's limit. So on just the
-  dives where a climb wouldn't be safe, the slate adds whole minutes, or a stop, and here it ends with
-  12. If no minutes would do, it's refused. The alternative is to refuse all of those slates.
 
 ## What must always hold
 1. If I follow the stops exactly, from a plan or a slate, I never go over any compartment's limit,

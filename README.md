@@ -71,8 +71,8 @@ doesn't count down.
 
 Don't round a plan yourself. Slow compartments go on filling during the extra seconds of a deep stop,
 so the rounded stops can take a student over a limit. Only where a climb wouldn't be safe, the slate
-adds a minute at a time until it is, even at a level where the plan has no stop. That stop then names
-the row that needs its last minute.
+adds a minute at a time until it is, even at a level where the plan has no stop, and even if it's just
+for the second to spare. That stop then names the row that needs its last minute.
 
 | It fails with | When |
 |-|-|
