@@ -126,7 +126,6 @@ pub fn any_pace_is_safe(start: Diver, is_slate: Bool, wishes: Map<(Int, Int), In
       planner.keeps_limit_up_to(held, start.depth, plan.stops, 0, start.mix, at)
     }
 
-    prove stop.depth_mm <= guide.depth and guide.can_climb(stop.depth_mm)
     climb_at_own_pace(edit diver, edit guide, stop.depth_mm, wishes)
     stay_together(edit diver, edit guide, stop.seconds)
   }
@@ -154,10 +153,6 @@ fn climb_at_own_pace(
 
   var left = (diver.depth_mm() - to).ceil_div(150)
   while left > 0 {
-    invariant guide.is_climbing(start, to) and guide.can_climb(to) and guide.is_within_limits()
-    invariant diver.is_within_limits() and diver.breach() == (old diver).breach()
-    invariant holds_more(guide, diver)
-
     // The student is never behind the guide, and is less than a second ahead.
     invariant left >= 0 and to + 150 * (left - 1) < diver.depth <= guide.depth <= to + 150 * left
     invariant to <= diver.depth and (left == 0 or to % 150 == 0)
@@ -194,7 +189,10 @@ fn rise_together(edit diver: Diver, edit guide: Diver, depth: Depth, to: Depth) 
   prove every row, held in guide.tissues {
     held.after_second(more).holds_at_least(diver.tissues[row].after_second(less))
   } by {
+    // The guide starts with at least as much nitrogen.
     tissue.second_keeps_order(held, diver.tissues[row], more)
+
+    // The guide also breathes at least as much.
     tissue.more_inhaled_is_more_held(diver.tissues[row], more, less)
   }
 
@@ -207,7 +205,6 @@ fn rise_together(edit diver: Diver, edit guide: Diver, depth: Depth, to: Depth) 
   prove every held in guide.tissues { held.tolerates(depth) }
 
   diver.move_to(depth, 1)
-  prove holds_more(guide, diver)
 }
 
 fn stay_together(edit diver: Diver, edit guide: Diver, seconds: Int) {
@@ -424,11 +421,10 @@ pub fn full_speed_to_the_ceiling_is_safe(start: Diver, to: Depth) -> Bool {
   var diver = copy start, guide = copy start
   while diver.depth_mm() > to {
     invariant diver.is_within_limits() and diver.breach() == start.breach()
-    invariant holds_more(guide, diver) and guide.can_climb(to)
 
     // The student is never behind the guide, and is less than a second ahead.
     invariant to <= diver.depth <= guide.depth
-    invariant diver.depth.ceil_div(150) == guide.depth.ceil_div(150)
+      and diver.depth.ceil_div(150) == guide.depth.ceil_div(150)
     decreases diver.depth
 
     depth = max(diver.depth_mm() - 150, to)

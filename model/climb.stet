@@ -133,6 +133,7 @@ pub fn ceiling(held: Tissue, from: Depth, mix: Mix) -> Depth {
     if to >= top {
       shorter_is_no_worse(held, from, to, top, mix)
     } else if allows(held, from, to, mix) {
+      // Then a millimetre above the top would be safe too, and the search found that it isn't.
       shorter_is_no_worse(held, from, top - 1, to, mix)
     }
   }
