@@ -58,8 +58,8 @@ that rules out a millimetre shallower. For a student who is over a limit, it's h
 nitrogen held now, and that's the ceiling in the record and in `above_ceiling`.
 
 To go up to it, start at once, and call `ascend_to`, animate that, or rise a full 150 mm in each second
-until you're there. A slower climb can break a limit. So can one `move_to` with its seconds rounded up,
-which is safe between stops, since it can fall behind on the way to a ceiling.
+until you're there. A slower climb can break a limit. That includes a single `move_to` with its seconds
+rounded up, even though that's safe between stops.
 
 With 16 compartments, `ceiling` took about 0.2 ms at 60 m, and 4 ms at worst at 300 m.
 

@@ -614,8 +614,8 @@ export fn Diver.loading(self, compartment: Int) -> Loading? {
 // limit has no climb to make, and the ceiling is then how deep to go for the nitrogen held now.
 //
 // To go up to it, start at once, and call Diver.ascend_to or rise a full ascent_mm_per_second in
-// each second. A slower climb can break a limit, even one Diver.move_to with its seconds rounded
-// up.
+// each second. A slower climb can break a limit, and a single Diver.move_to with its seconds
+// rounded up is slower.
 export fn Diver.ceiling(self) -> Ceiling {
   claim every depth: Depth {
     (depth >= result.depth_mm) == every held in @tissues { climb.allows(held, @depth, depth, @mix) }
