@@ -2,27 +2,27 @@
 
 import ../ascent { Diver }
 import ../model/next_dive { BreakNeeded, Wait }
-import ./students { Oxygen, Rows, Visit, Visits, day, descended, dive, diver_with, lookout }
+import ./generated { Oxygen, RowUpTo, ShortRows, ShortVisit, ShortVisits, short_dive }
+import ./students { Row, day, descended, diver_with, looser_lesson }
 
 fn wait(seconds: Int, compartment: Size?) -> BreakNeeded { :wait(Wait { seconds, compartment }) }
 
 // A student who has come straight up from a stay at 30 metres.
-fn surfaced(rows: [(Int, Int, Int)], stay: Int) -> Diver {
-  var diver = descended(rows, 30_000, 90)
-  diver.stay(stay)
+fn surfaced(rows: [Row], stay: Int) -> Diver {
+  var diver = descended(rows, 30_000, 90, stay)
   diver.ascend_to(0)
   diver
 }
 
 test "a longer second dive needs a longer break, until none is enough" {
-  diver = surfaced(lookout, 600)
+  diver = surfaced(looser_lesson, 600)
   expect diver.break_needed(18_000, 60, 600) == wait(0, none)
   expect diver.break_needed(18_000, 60, 1800) == wait(414, 1)
   expect diver.break_needed(18_000, 60, 3600) == :needs_stops_when_rested(1)
 }
 
 test "a student who is over a limit gets an answer, and asking adds nothing to the record" {
-  diver = surfaced(lookout, 1800)
+  diver = surfaced(looser_lesson, 1800)
   recorded = diver.breach()
   expect diver.time_left(0) fails :no_plan(:above_ceiling(_))
   expect diver.break_needed(6000, 20, 600) == wait(534, 1)
@@ -30,8 +30,7 @@ test "a student who is over a limit gets an answer, and asking adds nothing to t
 }
 
 test "a dive that only works with less nitrogen than air leaves has no break that's enough" {
-  var diver = descended(lookout, 3000, 10, mix: 0)
-  diver.stay(3600)
+  var diver = descended(looser_lesson, 3000, 10, stay: 3600, mix: 0)
   diver.ascend_to(0)
   diver.set_mix(790)
   expect is_enough(diver, 18_000, 60, 3000)
@@ -39,7 +38,7 @@ test "a dive that only works with less nitrogen than air leaves has no break tha
 }
 
 test "a number out of range is refused first, and then a student who is under water" {
-  diver = descended(lookout, each(0, 1), 1)
+  diver = descended(looser_lesson, each(0, 1), 1)
   before = diver.copy()
   expect diver.break_needed(each(0, 300_001), 60, 600) fails :depth
   expect diver.break_needed(18_000, each(0, day + 1), 600) fails :descent
@@ -51,7 +50,7 @@ test "a number out of range is refused first, and then a student who is under wa
 }
 
 test "the ends of each range are accepted" {
-  diver = diver_with(lookout)
+  diver = diver_with(looser_lesson)
   expect diver.break_needed(1, each(1, day), each(0, day)) == wait(0, none)
   expect diver.break_needed(300_000, day, day) == :needs_stops_when_rested(0)
 }
@@ -59,7 +58,7 @@ test "the ends of each range are accepted" {
 test "a break can take many days, and names the first of two equal rows" {
   // Even when they start rested, this dive leaves the slow rows less than a millibar to spare.
   slow = (day, 1000, 100)
-  var diver = surfaced([lookout[0], slow, slow], day)
+  var diver = surfaced([looser_lesson[0], slow, slow], day)
   :wait(needed) = diver.break_needed(5300, 10, day) else panic("a fresh student can make it")
   expect needed.seconds > 9 * day and needed.compartment == 1
 
@@ -107,14 +106,14 @@ fn plain_break(start: Diver, next: Question) -> Int? {
   }
 }
 
-fn between_dives(rows: Rows, visits: Visits, next: Question) -> Diver {
-  var diver = dive(rows, visits)
+fn between_dives(rows: ShortRows, visits: ShortVisits, next: Question) -> Diver {
+  var diver = short_dive(rows, visits)
   diver.move_to(0, 1)
   diver.set_mix(1000 - next.oxygen)
   diver
 }
 
-fn plain_answer(rows: Rows, visits: Visits, next: Question) -> BreakNeeded {
+fn plain_answer(rows: ShortRows, visits: ShortVisits, next: Question) -> BreakNeeded {
   whole = plain_break(between_dives(rows, visits, next), next)
   row = rows.find_where(alone => plain_break(between_dives([alone], visits, next), next) == whole)
     else panic("some row is responsible")
@@ -124,8 +123,8 @@ fn plain_answer(rows: Rows, visits: Visits, next: Question) -> BreakNeeded {
 }
 
 test "the break is the one that trying every break finds" (
-  rows: Rows,
-  visits: Visits,
+  rows: ShortRows,
+  visits: ShortVisits,
   next: Question,
 ) {
   diver = between_dives(rows, visits, next)
@@ -134,11 +133,11 @@ test "the break is the one that trying every break finds" (
 
 // Generated dives are seldom close enough to a limit to set the break, so this closes in on one.
 test "the break is the one that trying every break finds, as the dive gets harder" {
-  rows: Rows = [
-    students.Row { half_time: 20, at_surface: 1400, slope: 150 },
-    students.Row { half_time: 60, at_surface: 1450, slope: 100 },
+  rows: ShortRows = [
+    RowUpTo { half_time: 20, at_surface: 1400, slope: 150 },
+    RowUpTo { half_time: 60, at_surface: 1450, slope: 100 },
   ]
-  visits: Visits = [Visit { depth: 40_000, travel: 5, stay: 20, oxygen: 0 }]
+  visits: ShortVisits = [ShortVisit { depth: 40_000, travel: 5, stay: 20, oxygen: 0 }]
 
   var breaks = Set<Int>()
   for metres in 1..=17 {

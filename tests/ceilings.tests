@@ -1,28 +1,17 @@
 // Tries the ceiling, using only what the simulator can call.
 
 import ../ascent { Breach, Ceiling, Diver }
-import ./students { Oxygen, Rows, Visits, descended, dive, hurt_by_climb, lesson, loading }
-
-fn lingered(rows: [(Int, Int, Int)], depth: Int, seconds: Int) -> Diver {
-  var diver = descended(rows, depth, 120)
-  diver.stay(seconds)
-  diver
-}
-
-// Each is a depth and its seconds.
-fn stops(diver: Diver) -> List<(Int, Int)> {
-  diver.plan().stops.map(stop => (Int(stop.depth_mm), stop.seconds))
+import ./generated { Oxygen, ShortRows, ShortVisits, short_dive }
+import ./students {
+  at_wreck, depths_and_seconds, descended, follow, hurt_by_climb, is_too_full, lesson, visit,
 }
 
 // A student who has made the lesson's first dive, rested for 10 minutes, and gone down again.
-fn on_repeat_dive(depth: Int) -> Diver {
-  var diver = lingered(lesson, 40_000, 1500)
-  for (level, seconds) in stops(diver) + [(0, 600)] {
-    diver.ascend_to(level)
-    diver.stay(seconds)
-  }
-
-  diver.move_to(depth, 120)
+fn on_repeat_dive(depth: Int, stay: Int = 0) -> Diver {
+  var diver = at_wreck(lesson, 1500)
+  follow(edit diver, diver.plan().stops)
+  diver.stay(600)
+  visit(edit diver, depth, stay: stay)
   diver
 }
 
@@ -34,17 +23,15 @@ fn record_at_ceiling(start: Diver) -> Breach? {
 }
 
 test "a student on a repeat dive can go up to the ceiling" {
-  var diver = on_repeat_dive(30_000)
-  diver.stay(300)
+  diver = on_repeat_dive(30_000, stay: 300)
   expect record_at_ceiling(diver) is none
   expect diver.ceiling() == Ceiling { depth_mm: 112, compartment: 2 }
-  expect stops(diver) == [(3000, 199)]
+  expect depths_and_seconds(diver.plan()) == [(3000, 199)]
 }
 
 // README.md warns of the second.
 test "a climb to the ceiling is safe at full speed, but may not be if it's a fraction slower" {
-  var diver = on_repeat_dive(30_000)
-  diver.stay(300)
+  var diver = on_repeat_dive(30_000, stay: 300)
   var slower = diver.copy()
   to = diver.ceiling().depth_mm
 
@@ -54,39 +41,40 @@ test "a climb to the ceiling is safe at full speed, but may not be if it's a fra
 }
 
 test "a student on a deep first dive can go up to the ceiling" {
-  diver = lingered(lesson, 60_000, 150)
+  diver = descended(lesson, 60_000, stay: 150)
   expect record_at_ceiling(diver) is none
   expect diver.ceiling() == Ceiling { depth_mm: 954, compartment: 0 }
 }
 
 test "a row that fills on the way up can set the ceiling, though another needs more depth now" {
-  var diver = on_repeat_dive(30_000)
-  diver.stay(420)
+  diver = on_repeat_dive(30_000, stay: 420)
   expect diver.ceiling() == Ceiling { depth_mm: 374, compartment: 2 }
 }
 
 test "the ceiling leaves the surface in the second that the plan gets a stop" {
-  var diver = lingered(lesson, 54_000, 171)
-  expect diver.ceiling() == Ceiling { depth_mm: 0, compartment: none } and stops(diver).is_empty()
+  var diver = descended(lesson, 54_000, stay: 171)
+  expect diver.ceiling() == Ceiling { depth_mm: 0, compartment: none }
+    and diver.plan().stops.is_empty()
   diver.stay(1)
-  expect diver.ceiling() == Ceiling { depth_mm: 4, compartment: 0 } and stops(diver) == [(3000, 1)]
+  expect diver.ceiling() == Ceiling { depth_mm: 4, compartment: 0 }
+    and depths_and_seconds(diver.plan()) == [(3000, 1)]
   diver.stay(8)
   expect diver.ceiling() == Ceiling { depth_mm: 156, compartment: 0 }
 }
 
 test "the ceiling gives no credit for nitrogen that would be breathed out on the way" {
-  var diver = lingered(lesson, 54_000, 180)
+  var diver = descended(lesson, 54_000, stay: 180)
   diver.ascend_to(30_000)
   expect diver.ceiling() == Ceiling { depth_mm: 2792, compartment: 0 }
 }
 
 test "the first of two rows that rule out the same climb is the one that's named" {
-  diver = lingered([lesson[2], lesson[0], lesson[0]], 54_000, 180)
+  diver = descended([lesson[2], lesson[0], lesson[0]], 54_000, stay: 180)
   expect diver.ceiling() == Ceiling { depth_mm: 156, compartment: 1 }
 }
 
 test "a student over a limit has one ceiling, on the display, from planning and in the record" {
-  var diver = lingered(lesson, 40_000, 1500)
+  var diver = at_wreck(lesson, 1500)
   expect diver.ceiling() == Ceiling { depth_mm: 7899, compartment: 0 }
 
   diver.ascend_to(0)
@@ -102,8 +90,7 @@ fn first_against(diver: Diver, depth: Int) -> Size? {
   there.move_to(depth, 1)
   hurt = hurt_by_climb(diver, depth)
   for row in 0..diver.tissues.size {
-    is_too_full = loading(diver, row).nitrogen_microbar > loading(there, row).limit_microbar
-    if is_too_full or hurt.has(row) { return row }
+    if is_too_full(diver, row, there) or hurt.has(row) { return row }
   }
 
   none
@@ -121,12 +108,12 @@ fn has_right_ceiling(diver: Diver) -> Bool {
 type Plunge = Int where 0 <= it <= 60_000
 
 test "the ceiling is the shallowest depth that a student can go up to" (
-  rows: Rows,
-  visits: Visits,
+  rows: ShortRows,
+  visits: ShortVisits,
   oxygen: Oxygen,
   plunge: Plunge,
 ) {
-  var diver = dive(rows, visits)
+  var diver = short_dive(rows, visits)
   expect has_right_ceiling(diver)
 
   // After a sudden descent, the rows go on filling on the way back up.

@@ -1,63 +1,23 @@
 // Tries plans and slates for generated tables and dives, using only what the simulator can call.
 
-import ../ascent { Compartment, Diver, NoPlan, NoSlate }
+import ../ascent { Diver, NoPlan, NoSlate }
 import ../model/planner { Plan, Stop, Trap }
-import ./students { hurt_by_climb, is_over }
-
-// Short half-times keep the stops short. The limits go down to the least that's allowed.
-type HalfTime = Int where 1 <= it <= 600
-type SurfaceLimit = Int where 1000 <= it <= 3000
-type Slope = Int where 100 <= it <= 200
-data Row { half_time: HalfTime, at_surface: SurfaceLimit, slope: Slope }
-type Rows = List<Row> where 1 <= it.size <= 4
-
-type Depth = Int where 0 <= it <= 50_000
-type Seconds = Int where 1 <= it <= 900
-type Oxygen = Int where 0 <= it <= 1000
-data Visit { depth: Depth, travel: Seconds, stay: Seconds, oxygen: Oxygen }
-type Visits = List<Visit> where it.size <= 3
-
-fn new_diver(rows: Rows) -> Diver {
-  Diver.new(rows.map(row => Compartment {
-    half_time_seconds: row.half_time,
-    surface_limit_mbar: row.at_surface,
-    limit_mbar_per_metre: row.slope,
-  }))
-}
-
-// Every dive begins with enough time at depth to need stops, as a rule.
-fn dive(rows: Rows, visits: Visits) -> Diver {
-  var diver = new_diver(rows)
-  diver.move_to(35_000, 60)
-  diver.stay(600)
-  for visit in visits {
-    diver.set_mix(1000 - visit.oxygen)
-    diver.move_to(visit.depth, visit.travel)
-    diver.stay(visit.stay)
-  }
-
-  diver
-}
-
-fn first_over(diver: Diver, rows: Rows) -> Size? {
-  for row in 0..rows.size {
-    if is_over(diver, row) { return row }
-  }
-
-  none
+import ./generated { LongRows, LongVisits, long_dive, table_of }
+import ./students {
+  Row, depths_and_seconds, descended, hurt_by_climb, is_over_a_limit, next_level, seconds_of_stops,
 }
 
 type Answer = plan(Plan) | no_plan(NoPlan)
 
 // The slow, obvious planner. At each level it tries the climb, and waits a second if that hurts. It
 // gives up when a climb still hurts after the tissues have stopped changing.
-fn plain_answer(start: Diver, rows: Rows) -> Answer {
-  if first_over(start, rows) is not none { return :no_plan(:above_ceiling(start.ceiling())) }
+fn plain_answer(start: Diver) -> Answer {
+  if is_over_a_limit(start) { return :no_plan(:above_ceiling(start.ceiling())) }
 
   var diver = copy start, plan = Plan { stops: [], seconds_to_surface: 0 }
   while diver.depth_mm() > 0 {
     depth_mm = diver.depth_mm()
-    level = if depth_mm % 3000 == 0 { depth_mm - 3000 } else { depth_mm - depth_mm % 3000 }
+    level = next_level(depth_mm)
     var stop: Stop? = none, seconds = 0, awaited: Size? = none
     loop {
       hurt = hurt_by_climb(diver, level)
@@ -94,35 +54,31 @@ fn plan_or_none(diver: Diver) -> Plan? {
 }
 
 test "the plan, or the reason for none, is the one that a plain search finds" (
-  rows: Rows,
-  visits: Visits,
+  rows: LongRows,
+  visits: LongVisits,
 ) {
-  diver = dive(rows, visits)
-  expect answer(diver) == plain_answer(diver, rows)
+  diver = long_dive(rows, visits)
+  expect answer(diver) == plain_answer(diver)
 }
 
 // Generated tables are seldom tight enough to trap a student, so this tries each table of three of
 // these rows. On pure nitrogen the last never traps, and the others do at different depths.
 const tight_rows: [Row; 5] = [
-  Row { half_time: 2, at_surface: 1000, slope: 100 },
-  Row { half_time: 20, at_surface: 1000, slope: 100 },
-  Row { half_time: 5, at_surface: 1000, slope: 130 },
-  Row { half_time: 40, at_surface: 1050, slope: 110 },
-  Row { half_time: 10, at_surface: 1310, slope: 100 },
+  (2, 1000, 100),
+  (20, 1000, 100),
+  (5, 1000, 130),
+  (40, 1050, 110),
+  (10, 1310, 100),
 ]
 
 test "a trap has the depth and the row that a plain search finds, wherever it is" {
   var traps = Set<(Int, Int)>()
   for table in 0..125 {
-    rows: Rows = [tight_rows[table / 25], tight_rows[table / 5 % 5], tight_rows[table % 5]]
+    rows = [tight_rows[table / 25], tight_rows[table / 5 % 5], tight_rows[table % 5]]
     for (depth, stay) in [(20_000, 5), (20_000, 600), (7400, 30)] {
-      var diver = new_diver(rows)
-      diver.set_mix(1000)
-      diver.move_to(depth, 1)
-      diver.stay(stay)
-
+      diver = descended(rows, depth, 1, stay, mix: 1000)
       found = answer(diver)
-      expect found == plain_answer(diver, rows)
+      expect found == plain_answer(diver)
       if found is :no_plan(:trapped(trap)) { traps.add((trap.depth_mm, trap.compartment)) }
     }
   }
@@ -134,20 +90,20 @@ test "a trap has the depth and the row that a plain search finds, wherever it is
 }
 
 test "a student who follows the stops is within every limit at every second" (
-  rows: Rows,
-  visits: Visits,
+  rows: LongRows,
+  visits: LongVisits,
 ) {
-  var diver = dive(rows, visits), seconds = 0
+  var diver = long_dive(rows, visits), seconds = 0
   plan = plan_or_none(diver) else return
   recorded = diver.breach()
 
-  for (depth, stay) in plan.stops.map(stop => (stop.depth_mm, stop.seconds)) + [(0, 600)] {
+  for (depth, stay) in depths_and_seconds(plan) + [(0, 600)] {
     var stayed = 0
     while diver.depth_mm() > depth or stayed < stay {
       if diver.depth_mm() == depth { stayed += 1 }
       diver.move_to(max(diver.next_ascent_depth_mm(), depth), 1)
       seconds += 1
-      expect first_over(diver, rows) is none
+      expect not is_over_a_limit(diver)
     }
   }
 
@@ -156,15 +112,16 @@ test "a student who follows the stops is within every limit at every second" (
 
 type Lead = Int where 0 <= it < 150
 
-test "a steady climb is safe whether its seconds are rounded up or down" (rows: Rows, lead: Lead) {
+test "a steady climb is safe whether its seconds are rounded up or down" (
+  rows: LongRows,
+  lead: Lead,
+) {
   // The wreck's depth leaves `lead` over, after a whole number of seconds' climb.
-  var diver = new_diver(rows)
-  diver.move_to(30_000 + lead, 60)
-  diver.stay(600)
+  var diver = descended(table_of(rows), 30_000 + lead, 60, stay: 600)
   plan = plan_or_none(diver) else return
 
   rounding = each(0, 149)
-  for (depth, stay) in plan.stops.map(stop => (stop.depth_mm, stop.seconds)) + [(0, 600)] {
+  for (depth, stay) in depths_and_seconds(plan) + [(0, 600)] {
     height = diver.depth_mm() - depth
     if height > 0 { diver.move_to(depth, max((height + rounding) / 150, 1)) }
     diver.stay(stay)
@@ -173,8 +130,11 @@ test "a steady climb is safe whether its seconds are rounded up or down" (rows: 
   expect diver.breach() is none
 }
 
-test "asking again on the way up gives the rest of the same plan" (rows: Rows, visits: Visits) {
-  var diver = dive(rows, visits)
+test "asking again on the way up gives the rest of the same plan" (
+  rows: LongRows,
+  visits: LongVisits,
+) {
+  var diver = long_dive(rows, visits)
   var rest = plan_or_none(diver) else return
   while rest.seconds_to_surface > 0 {
     if rest.stops.first() is some(stop) and stop.depth_mm == diver.depth_mm() {
@@ -200,7 +160,7 @@ fn slate_answer(diver: Diver) -> SlateAnswer {
 }
 
 // Whether a row would still be hurt by the climb after every tissue has stopped changing.
-fn is_never_ready(start: Diver, rows: Rows, row: Size, level: Int) -> Bool {
+fn is_never_ready(start: Diver, row: Size, level: Int) -> Bool {
   var diver = copy start
   diver.stay(Int.max_value())
   hurt_by_climb(diver, level).has(row)
@@ -208,13 +168,13 @@ fn is_never_ready(start: Diver, rows: Rows, row: Size, level: Int) -> Bool {
 
 // The slow, obvious slate. At each level it waits whole minutes until it has waited as long as the
 // plan does there, and then until the climb doesn't hurt.
-fn plain_slate(start: Diver, rows: Rows) -> SlateAnswer {
+fn plain_slate(start: Diver) -> SlateAnswer {
   plan = start.plan() catch reason { return :no_slate(:no_plan(reason)) }
 
   var diver = copy start, slate = Plan { stops: [], seconds_to_surface: 0 }
   while diver.depth_mm() > 0 {
     depth_mm = diver.depth_mm()
-    level = if depth_mm % 3000 == 0 { depth_mm - 3000 } else { depth_mm - depth_mm % 3000 }
+    level = next_level(depth_mm)
     planned = plan.stops.first_where(stop => stop.depth_mm == depth_mm)
     var stop: Stop? = none, seconds = 0
     loop {
@@ -223,7 +183,7 @@ fn plain_slate(start: Diver, rows: Rows) -> SlateAnswer {
         compartment = least.compartment
       } else {
         compartment = hurt_by_climb(diver, level).first() else break
-        if is_never_ready(diver, rows, compartment, level) {
+        if is_never_ready(diver, compartment, level) {
           return :no_slate(:trapped(Trap { depth_mm, compartment }))
         }
       }
@@ -242,34 +202,30 @@ fn plain_slate(start: Diver, rows: Rows) -> SlateAnswer {
 }
 
 test "the slate, or the reason for none, is the one that a plain search finds" (
-  rows: Rows,
-  visits: Visits,
+  rows: LongRows,
+  visits: LongVisits,
 ) {
-  diver = dive(rows, visits)
-  expect slate_answer(diver) == plain_slate(diver, rows)
+  diver = long_dive(rows, visits)
+  expect slate_answer(diver) == plain_slate(diver)
 }
 
 // Generated dives seldom need more than rounding up. These do, since a quick row makes deep stops
 // while the slow ones are still filling.
 test "so it is where minutes are added, or whole minutes trap the student" {
-  quick = Row { half_time: 30, at_surface: 1050, slope: 100 }
+  quick = (30, 1050, 100)
   var lengthened = 0, trapped = 0
   for at_surface in [1000, 1020, 1100, 1200] {
-    slow = Row { half_time: 300, at_surface, slope: 200 }
-    slower = Row { half_time: 600, at_surface, slope: 120 }
-    tables: [Rows; 2] = [[quick, slow, slower], [slower, slow, quick]]
-    for rows in tables {
+    slow = (300, at_surface, 200)
+    slower = (600, at_surface, 120)
+    for rows in [[quick, slow, slower], [slower, slow, quick]] {
       for stay in 0..120 by 10 {
-        var diver = new_diver(rows)
-        diver.move_to(14_000, 20)
-        diver.stay(stay)
-
+        diver = descended(rows, 14_000, 20, stay)
         found = slate_answer(diver)
-        expect found == plain_slate(diver, rows)
+        expect found == plain_slate(diver)
         if found is :no_slate(:trapped(_)) { trapped += 1 }
         if found is :slate(slate) {
           rounded = diver.plan().stops.sum(stop => stop.seconds.ceil_div(60) * 60)
-          if slate.stops.sum(stop => stop.seconds) > rounded { lengthened += 1 }
+          if seconds_of_stops(slate) > rounded { lengthened += 1 }
         }
       }
     }

@@ -3,7 +3,7 @@
 import ../ascent { Ceiling, Diver }
 import ../model/planner { Plan, Stop, Trap }
 import ../model/pressure { Depth }
-import ./students { descended, diver_with, lesson, lookout }
+import ./students { descended, diver_with, follow, lesson, looser_lesson }
 
 // Each stop is a depth, its seconds and its row.
 fn trip(stops: [(Depth, Int, Size)], seconds_to_surface: Int) -> Plan {
@@ -13,22 +13,17 @@ fn trip(stops: [(Depth, Int, Size)], seconds_to_surface: Int) -> Plan {
   }
 }
 
-fn stayed(take diver: Diver, seconds: Int) -> Diver {
-  diver.stay(seconds)
-  diver
-}
-
 test "the slate has no stops until the plan has one" {
-  expect diver_with(lookout).slate() == trip([], 0)
+  expect diver_with(looser_lesson).slate() == trip([], 0)
 
-  var diver = stayed(descended(lookout, 30_000, 90), 1039)
+  var diver = descended(looser_lesson, 30_000, 90, stay: 1039)
   expect diver.slate() == trip([], 200)
   diver.stay(1)
   expect diver.plan() == trip([(3000, 2, 1)], 202) and diver.slate() == trip([(3000, 60, 1)], 260)
 }
 
 test "a stop of whole minutes is kept, and a second more adds a minute" {
-  var diver = stayed(descended(lookout, 30_000, 90), 1138)
+  var diver = descended(looser_lesson, 30_000, 90, stay: 1138)
   expect diver.plan() == trip([(3000, 120, 1)], 320) and diver.slate() == diver.plan()
   diver.stay(1)
   expect diver.plan() == trip([(3000, 121, 1)], 321)
@@ -36,18 +31,18 @@ test "a stop of whole minutes is kept, and a second more adds a minute" {
 }
 
 test "each stop is rounded up, even where the longer ones before it would let it be shorter" {
-  diver = stayed(descended(lookout, 45_000, 150), 1500)
+  diver = descended(looser_lesson, 45_000, 150, stay: 1500)
   expect diver.slate() == trip([(9000, 240, 1), (6000, 600, 1), (3000, 660, 1)], 1800)
   expect diver.plan() == trip([(9000, 203, 1), (6000, 557, 1), (3000, 658, 1)], 1718)
 }
 
 test "a leaner mix has a shorter slate" {
-  diver = stayed(descended(lookout, 45_000, 150, mix: 680), 1500)
+  diver = descended(looser_lesson, 45_000, 150, stay: 1500, mix: 680)
   expect diver.slate() == trip([(6000, 300, 1), (3000, 600, 1)], 1200)
 }
 
 test "a stop at the present depth starts now" {
-  var diver = stayed(descended(lookout, 30_000, 90), 1200)
+  var diver = descended(looser_lesson, 30_000, 90, stay: 1200)
   expect diver.slate() == trip([(3000, 240, 1)], 440)
   diver.ascend_to(3000)
   diver.stay(100)
@@ -55,7 +50,7 @@ test "a stop at the present depth starts now" {
 }
 
 test "a stop between two levels is rounded up, and the climb from it isn't" {
-  var diver = stayed(descended(lookout, 45_000, 150), 1500)
+  var diver = descended(looser_lesson, 45_000, 150, stay: 1500)
   diver.ascend_to(9000)
   diver.stay(203)
   diver.ascend_to(6000)
@@ -65,7 +60,7 @@ test "a stop between two levels is rounded up, and the climb from it isn't" {
 }
 
 test "a student above the ceiling is told so, and keeps the same record" {
-  var diver = stayed(descended(lookout, 30_000, 90), 1800)
+  var diver = descended(looser_lesson, 30_000, 90, stay: 1800)
   diver.ascend_to(0)
   before = diver.copy()
 
@@ -74,7 +69,7 @@ test "a student above the ceiling is told so, and keeps the same record" {
 }
 
 test "a student who's trapped is told so" {
-  diver = stayed(descended([(60, 1000, 100)], 3000, 10), 330)
+  diver = descended([(60, 1000, 100)], 3000, 10, stay: 330)
   expect diver.slate() fails :no_plan(:trapped(Trap { depth_mm: 3000, compartment: 0 }))
 }
 
@@ -85,17 +80,12 @@ fn rounded_stops(diver: Diver) -> List<Stop> {
 
 fn goes_over_a_limit(start: Diver, stops: [Stop]) -> Bool {
   var diver = start.copy()
-  for stop in stops {
-    diver.ascend_to(stop.depth_mm)
-    diver.stay(stop.seconds)
-  }
-
-  diver.ascend_to(0)
+  follow(edit diver, stops)
   diver.breach() != start.breach()
 }
 
 test "a minute is added where just rounding up would take the student over a limit" {
-  diver = stayed(descended(lesson, 60_000, 120), 918)
+  diver = descended(lesson, 60_000, 120, stay: 918)
   expect diver.plan()
     == trip([(12_000, 6, 0), (9000, 325, 1), (6000, 536, 1), (3000, 658, 2)], 1925)
   expect goes_over_a_limit(diver, rounded_stops(diver))
@@ -106,7 +96,7 @@ test "a minute is added where just rounding up would take the student over a lim
 }
 
 test "a stop with minutes added names the row that needs them" {
-  diver = stayed(descended([(120, 1300, 100), (1200, 1100, 120)], 18_000, 30), 350)
+  diver = descended([(120, 1300, 100), (1200, 1100, 120)], 18_000, 30, stay: 350)
   expect diver.plan() == trip([(9000, 8, 0), (6000, 85, 0), (3000, 101, 0)], 314)
   expect goes_over_a_limit(diver, rounded_stops(diver))
 
@@ -116,7 +106,7 @@ test "a stop with minutes added names the row that needs them" {
 }
 
 test "a stop is added where the plan has none, if the climb needs it" {
-  var diver = stayed(descended([(10, 1200, 120), (120, 1100, 100)], 21_000, 30), 10)
+  var diver = descended([(10, 1200, 120), (120, 1100, 100)], 21_000, 30, stay: 10)
   diver.move_to(7500, 1)
   expect diver.plan() == trip([(7500, 1, 0)], 51)
   expect goes_over_a_limit(diver, rounded_stops(diver))
@@ -127,7 +117,7 @@ test "a stop is added where the plan has none, if the climb needs it" {
 }
 
 test "there's no slate if whole minutes would trap the student, though the plan is safe" {
-  diver = stayed(descended([(60, 1100, 110), (1200, 1020, 110)], 15_000, 30), 270)
+  diver = descended([(60, 1100, 110), (1200, 1020, 110)], 15_000, 30, stay: 270)
   expect diver.plan() == trip([(9000, 1, 0), (6000, 64, 0), (3000, 104, 0)], 269)
   expect goes_over_a_limit(diver, rounded_stops(diver))
 

@@ -3,14 +3,15 @@
 import ../ascent { Ceiling, Diver, NoPlan }
 import ../model/planner { Stop, Trap }
 import ../model/time_left { Countdown, TimeLeft }
-import ./students { Rows, Visits, day, descended, dive, diver_with, lookout }
+import ./generated { ShortRows, ShortVisits, short_dive }
+import ./students { day, descended, diver_with, looser_lesson, seconds_of_stops }
 
 fn countdown(seconds: Int, compartment: Size) -> TimeLeft {
   :countdown(Countdown { seconds, compartment })
 }
 
 test "the time left at 30 metres depends on the allowance, and counts down" {
-  var diver = descended(lookout, 30_000, 90)
+  var diver = descended(looser_lesson, 30_000, 90)
   expect diver.time_left(0) == countdown(1039, 1) and diver.time_left(600) == countdown(1708, 1)
 
   diver.stay(1200)
@@ -18,13 +19,13 @@ test "the time left at 30 metres depends on the allowance, and counts down" {
 }
 
 test "a leaner mix leaves more time" {
-  expect descended(lookout, 30_000, 90, mix: 680).time_left(0) == countdown(1495, 1)
+  expect descended(looser_lesson, 30_000, 90, mix: 680).time_left(0) == countdown(1495, 1)
 }
 
 test "a shallow dive is limited by the slowest row, or not at all" {
-  expect descended(lookout, 12_000, 40).time_left(0) == countdown(9628, 2)
-  expect descended(lookout, 6000, 20).time_left(0) == :day_or_more
-  expect diver_with(lookout).time_left(0) == :day_or_more
+  expect descended(looser_lesson, 12_000, 40).time_left(0) == countdown(9628, 2)
+  expect descended(looser_lesson, 6000, 20).time_left(0) == :day_or_more
+  expect diver_with(looser_lesson).time_left(0) == :day_or_more
 }
 
 test "the time left ends a second before a trap" {
@@ -37,8 +38,7 @@ test "the time left ends a second before a trap" {
 }
 
 test "a student above the ceiling is told so, unless the allowance is out of range" {
-  var diver = descended(lookout, 30_000, 90)
-  diver.stay(1800)
+  var diver = descended(looser_lesson, 30_000, 90, stay: 1800)
   diver.ascend_to(0)
   before = diver.copy()
 
@@ -49,19 +49,17 @@ test "a student above the ceiling is told so, unless the allowance is out of ran
 }
 
 test "a copy that lingers takes nothing from the original's time" {
-  diver = descended(lookout, 30_000, 90)
+  diver = descended(looser_lesson, 30_000, 90)
   var other = diver.copy()
   other.stay(1200)
   expect other.plan().stops == [Stop { depth_mm: 3000, seconds: 188, compartment: 1 }]
   expect diver.plan().stops.is_empty() and diver.time_left(0) == countdown(1039, 1)
 }
 
-fn seconds_of_stops(diver: Diver) -> Int { diver.plan().stops.sum(stop => stop.seconds) }
-
 test "a day or more turns into a number just when second 86,400 stops fitting" {
   var diver = descended([(day, 1200, 100)], 10_000, 30)
   var scout = diver.copy(), first_with_stops = 0
-  while seconds_of_stops(scout) == 0 {
+  while seconds_of_stops(scout.plan()) == 0 {
     scout.stay(1)
     first_with_stops += 1
   }
@@ -81,7 +79,7 @@ fn plain_time_left(start: Diver, allowance: Int) -> TimeLeft fails NoPlan {
       fail reason
     }
 
-    if plan.stops.sum(stop => stop.seconds) > allowance {
+    if seconds_of_stops(plan) > allowance {
       shallowest = plan.stops.min_by(stop => stop.depth_mm) else panic("there are stops")
       row = shallowest.compartment
       return if stayed == 0 { :already_over(row) } else { countdown(stayed - 1, row) }
@@ -98,12 +96,12 @@ fn plain_time_left(start: Diver, allowance: Int) -> TimeLeft fails NoPlan {
 type Margin = Int where -20 <= it <= 300
 
 test "the time left is the one that planning at every second finds" (
-  rows: Rows,
-  visits: Visits,
+  rows: ShortRows,
+  visits: ShortVisits,
   margin: Margin,
 ) {
-  diver = dive(rows, visits)
-  now = seconds_of_stops(diver) catch reason {
+  diver = short_dive(rows, visits)
+  now = seconds_of_stops(diver.plan()) catch reason {
     expect diver.time_left(margin.abs()) fails :no_plan(given) and given == reason
     return
   }
@@ -115,8 +113,7 @@ test "the time left is the one that planning at every second finds" (
 
 test "stops that outgrow the allowance for a while end the time left, though they shrink again" {
   // The lean mix empties the fast row. Back on air, it refills while the slow one still empties.
-  var diver = descended([(40, 1100, 100), (90, 1300, 400)], 30_000, 10)
-  diver.stay(600)
+  var diver = descended([(40, 1100, 100), (90, 1300, 400)], 30_000, 10, stay: 600)
   diver.set_mix(0)
   diver.move_to(15_000, 50)
   diver.set_mix(790)
@@ -124,7 +121,7 @@ test "stops that outgrow the allowance for a while end the time left, though the
   for (stay, total) in [(0, 113), (28, 115), (day, 112)] {
     var scout = diver.copy()
     scout.stay(stay)
-    expect seconds_of_stops(scout) == total
+    expect seconds_of_stops(scout.plan()) == total
   }
 
   expect diver.time_left(112) is :already_over(_)
