@@ -1,39 +1,8 @@
-const minute = 60
-const hour = 60 * minute
+// Tries the table, the passing of time, the record, copies and bad input.
 
-// These numbers are invented.
-const classroom: [Compartment; 3] = [
-  row_of(5 * minute, 3000, 180),
-  row_of(20 * minute, 2100, 140),
-  row_of(80 * minute, 1600, 115),
-]
-
-fn row_of(
-  half_time_seconds: Int,
-  surface_limit_mbar: Int,
-  limit_mbar_per_metre: Int,
-) -> Compartment {
-  Compartment { half_time_seconds, surface_limit_mbar, limit_mbar_per_metre }
-}
-
-fn Diver.microbars(self, compartment: Int) -> Int {
-  loading = @loading(compartment) else panic("the table has that row")
-  loading.nitrogen_microbar
-}
-
-// This goes by the numbers that the simulator is given.
-fn Diver.is_over_a_limit(self) -> Bool {
-  for row in 0..@tissues.size {
-    loading = @loading(row) else panic("the table has that row")
-    if loading.nitrogen_microbar > loading.limit_microbar { return true }
-  }
-
-  false
-}
-
-fn Diver.visit(edit self, depth: Int, seconds: Int) {
-  @move_to(depth, 2 * minute)
-  @stay(seconds)
+import ./tests/students {
+  at_wreck, classroom, descended, diver_with, follow, hour, is_over_a_limit, microbars, minute,
+  visit,
 }
 
 // One step of a generated dive. It may be a stay, and it may be at the surface.
@@ -56,13 +25,13 @@ fn Diver.play(edit self, step: Step) {
 }
 
 test "a new diver has the nitrogen of air at the surface" {
-  diver = Diver.new(classroom)
-  expect diver.depth_mm() == 0 and diver.microbars(each(0..3)) == 790_000
+  diver = diver_with(classroom)
+  expect diver.depth_mm() == 0 and microbars(diver, each(0..3)) == 790_000
   expect diver.loading(-1) is none and diver.loading(3) is none
 }
 
 test "fast-forwarding is the same as playing second by second" (steps: Steps) {
-  var fast = Diver.new(classroom), slow = Diver.new(classroom)
+  var fast = diver_with(classroom), slow = diver_with(classroom)
   for step in steps {
     from = fast.depth_mm()
     to = step.depth(fast.depth)
@@ -75,9 +44,7 @@ test "fast-forwarding is the same as playing second by second" (steps: Steps) {
 }
 
 test "an ascent is the same as playing it second by second" (bottom: Depth, mix: Mix) {
-  var fast = Diver.new(classroom)
-  fast.set_mix(mix)
-  fast.visit(bottom, 10 * minute)
+  var fast = descended(classroom, bottom, stay: 10 * minute, mix: mix)
   var slow = copy fast, seconds = 0
 
   fast.ascend_to(0)
@@ -101,49 +68,45 @@ test "loading follows the textbook equation to a tenth of a millibar" {
   // Each is a depth in metres, seconds, and nitrogen in parts per thousand.
   moves = [(42, 97, 790), (42, 1500, 790), (21, 133, 790), (6, 700, 500), (6, 300, 0), (0, 7, 0)]
   row = each(0..3)
-  half_time = F64(classroom[row].half_time_seconds)
+  half_time = F64(classroom[row].0)
 
-  var diver = Diver.new(classroom), bars = 0.79, from = 0.0
+  var diver = diver_with(classroom), bars = 0.79, from = 0.0
   for (metres, seconds, mix) in moves {
     diver.set_mix(mix)
     diver.move_to(metres * 1000, seconds)
     bars = schreiner(bars, half_time, F64(mix) / 1000.0, from, F64(metres), F64(seconds))
     from = F64(metres)
-    expect (F64(diver.microbars(row)) / 1e6 - bars).abs() < 1e-4
+    expect (F64(microbars(diver, row)) / 1e6 - bars).abs() < 1e-4
   }
 }
 
 test "a surface break of one half-time leaves half the extra nitrogen, whatever's in the tank" {
-  var diver = Diver.new(classroom)
-  diver.visit(18_000, 40 * minute)
-  diver.visit(0, 0)
-  extra = diver.microbars(2) - 790_000
+  var diver = descended(classroom, 18_000, stay: 40 * minute)
+  visit(edit diver, 0)
+  extra = microbars(diver, 2) - 790_000
 
   diver.set_mix(each(0, 790, 1000))
   diver.stay(80 * minute)
-  expect extra > 400_000 and (diver.microbars(2) - 790_000 - extra / 2).abs() <= 1
+  expect extra > 400_000 and (microbars(diver, 2) - 790_000 - extra / 2).abs() <= 1
 }
 
 test "a second dive ends with more nitrogen than the same dive did the first time" {
-  var diver = Diver.new(classroom)
-  diver.visit(18_000, 40 * minute)
-  first = diver.microbars(2)
+  var diver = descended(classroom, 18_000, stay: 40 * minute)
+  first = microbars(diver, 2)
 
-  diver.visit(0, hour)
-  diver.visit(18_000, 40 * minute)
-  expect diver.microbars(2) > first + 150_000
+  visit(edit diver, 0, stay: hour)
+  visit(edit diver, 18_000, stay: 40 * minute)
+  expect microbars(diver, 2) > first + 150_000
 }
 
 test "the longest break ends, with the nitrogen of a new diver" {
-  var diver = Diver.new(classroom)
-  diver.visit(18_000, 40 * minute)
-  diver.visit(0, Int.max_value())
-  expect diver.tissues == Diver.new(classroom).tissues
+  var diver = descended(classroom, 18_000, stay: 40 * minute)
+  visit(edit diver, 0, stay: Int.max_value())
+  expect diver.tissues == diver_with(classroom).tissues
 }
 
 test "bad input is refused, and changes nothing" {
-  var diver = Diver.new(classroom)
-  diver.visit(10_000, minute)
+  var diver = descended(classroom, 10_000, stay: minute)
   before = copy diver
 
   expect diver.move_to(each(-1, max_depth_mm + 1, Int.min_value()), 1) fails :depth
@@ -168,31 +131,29 @@ test "the ranges and the speed are those that README.md gives" {
 }
 
 test "the exported bounds of a table are the last values that are accepted" {
-  most = row_of(max_half_time_seconds, max_surface_limit_mbar, max_limit_mbar_per_metre)
-  expect Diver.new([most]) succeeds
-  expect Diver.new([Compartment { ..most, surface_limit_mbar: max_surface_limit_mbar + 1 }]) fails _
-  expect Diver.new([
-    Compartment { ..most, limit_mbar_per_metre: max_limit_mbar_per_metre + 1 },
-  ]) fails _
+  half_time = max_half_time_seconds
+  expect diver_with([(half_time, max_surface_limit_mbar, max_limit_mbar_per_metre)]) succeeds
+  expect diver_with([(half_time, max_surface_limit_mbar + 1, max_limit_mbar_per_metre)]) fails _
+  expect diver_with([(half_time, max_surface_limit_mbar, max_limit_mbar_per_metre + 1)]) fails _
 }
 
 test "a bad table is refused, with its first bad row" {
-  bad = Compartment { ..classroom[0], half_time_seconds: each(0, -1, max_half_time_seconds + 1) }
-  expect Diver.new([]) fails :empty
-  expect Diver.new([classroom[0], bad, bad]) fails :half_time(1)
+  bad = (each(0, -1, max_half_time_seconds + 1), 3000, 180)
+  expect diver_with([]) fails :empty
+  expect diver_with([classroom[0], bad, bad]) fails :half_time(1)
 }
 
 test "a limit has to be in range, and never below the pressure of the water" {
-  expect Diver.new([row_of(1, 1000, 100), row_of(86_400, 100_000, 10_000)]) succeeds
-  expect Diver.new([classroom[0], row_of(60, each(999, 100_001), 100)]) fails :surface_limit(1)
-  expect Diver.new([classroom[0], row_of(60, 1000, each(99, 10_001))]) fails :limit_per_metre(1)
+  expect diver_with([(1, 1000, 100), (86_400, 100_000, 10_000)]) succeeds
+  expect diver_with([classroom[0], (60, each(999, 100_001), 100)]) fails :surface_limit(1)
+  expect diver_with([classroom[0], (60, 1000, each(99, 10_001))]) fails :limit_per_metre(1)
 }
 
 test "the ceiling passes from a fast compartment to a slow one as the student lingers" {
-  var diver = Diver.new(classroom)
+  var diver = diver_with(classroom)
   expect diver.ceiling() == Ceiling { depth_mm: 0, compartment: none }
 
-  diver.visit(40_000, 10 * minute)
+  visit(edit diver, 40_000, stay: 10 * minute)
   expect diver.ceiling().compartment == 0
   diver.stay(30 * minute)
   expect diver.ceiling().compartment == 1
@@ -204,14 +165,12 @@ test "the ceiling passes from a fast compartment to a slow one as the student li
 }
 
 test "the first of two equal compartments is the one responsible" {
-  var diver = Diver.new([classroom[0], classroom[2], classroom[2]])
-  diver.visit(40_000, 10 * hour)
+  diver = at_wreck([classroom[0], classroom[2], classroom[2]], 10 * hour)
   expect diver.ceiling().compartment == 1
 }
 
 test "a breach in the middle of a fast-forward is recorded, and outlasts a surface break" {
-  var diver = Diver.new(classroom)
-  diver.visit(40_000, 25 * minute)
+  var diver = at_wreck(classroom, 25 * minute)
   expect diver.breach() is none
 
   diver.move_to(0, minute)
@@ -222,8 +181,7 @@ test "a breach in the middle of a fast-forward is recorded, and outlasts a surfa
 }
 
 test "the record matches what someone watching every second would write down" (steps: Steps) {
-  var diver = Diver.new(classroom), seen = List<(Depth, Ceiling)>()
-  diver.visit(40_000, 25 * minute)
+  var diver = at_wreck(classroom, 25 * minute), seen = List<(Depth, Ceiling)>()
   for step in steps {
     var watched = copy diver
     from = diver.depth
@@ -233,7 +191,7 @@ test "the record matches what someone watching every second would write down" (s
     watched.set_mix(step.mix)
     for k in 1..=step.seconds {
       watched.move_to(from + (to - from) * k / step.seconds, 1)
-      if watched.is_over_a_limit() { seen.push((watched.depth, watched.ceiling())) }
+      if is_over_a_limit(watched) { seen.push((watched.depth, watched.ceiling())) }
     }
   }
 
@@ -243,8 +201,7 @@ test "the record matches what someone watching every second would write down" (s
 }
 
 test "a student may be exactly at the ceiling, but not a millimetre above it" {
-  var diver = Diver.new([row_of(24 * hour, 1600, 115)])
-  diver.visit(40_000, 1000 * hour)
+  var diver = at_wreck([(24 * hour, 1600, 115)], 1000 * hour)
   diver.move_to(20_435, 1)
   expect diver.ceiling().depth_mm == 20_435 and diver.breach() is none
 
@@ -252,28 +209,13 @@ test "a student may be exactly at the ceiling, but not a millimetre above it" {
   expect diver.breach() is some(breach) and breach.seconds == 1
 }
 
-fn at_wreck(seconds: Int) -> Diver {
-  var diver = Diver.new(classroom)
-  diver.visit(40_000, seconds)
-  diver
-}
-
-fn Diver.follow(edit self, plan: Plan) {
-  for stop in plan.stops {
-    @ascend_to(stop.depth_mm)
-    @stay(stop.seconds)
-  }
-
-  @ascend_to(0)
-}
-
 test "a short dive needs no stops, and the surface needs no trip" {
-  expect at_wreck(minute).plan() == Plan { stops: [], seconds_to_surface: 267 }
-  expect Diver.new(classroom).plan() == Plan { stops: [], seconds_to_surface: 0 }
+  expect at_wreck(classroom, minute).plan() == Plan { stops: [], seconds_to_surface: 267 }
+  expect diver_with(classroom).plan() == Plan { stops: [], seconds_to_surface: 0 }
 }
 
 test "the trip back grows for as long as the student lingers" {
-  var diver = at_wreck(15 * minute)
+  var diver = at_wreck(classroom, 15 * minute)
   for _ in 0..45 {
     before = diver.plan().seconds_to_surface
     diver.stay(minute)
@@ -282,36 +224,36 @@ test "the trip back grows for as long as the student lingers" {
 }
 
 test "a second dive has a longer trip back than the same dive had the first time" {
-  var diver = at_wreck(25 * minute)
+  var diver = at_wreck(classroom, 25 * minute)
   first = diver.plan()
-  diver.follow(first)
+  follow(edit diver, first.stops)
   diver.stay(hour)
-  diver.visit(40_000, 25 * minute)
+  visit(edit diver, 40_000, stay: 25 * minute)
   expect diver.plan().seconds_to_surface > first.seconds_to_surface + 10 * minute
   expect diver.breach() is none
 }
 
 test "a leaner mix shortens the trip back" {
-  var diver = at_wreck(25 * minute)
+  var diver = at_wreck(classroom, 25 * minute)
   on_air = diver.plan()
   diver.set_mix(500)
   expect diver.plan().seconds_to_surface < on_air.seconds_to_surface
 }
 
 test "there can be a ceiling and a stop just for the gas that's absorbed on the way up" {
-  var diver = Diver.new([row_of(5 * minute, 1500, 100)])
+  var diver = diver_with([(5 * minute, 1500, 100)])
   diver.move_to(60_000, 1)
   expect diver.tissues[0].tolerates(0)
   expect diver.ceiling().depth_mm == 6015 and not diver.plan().stops.is_empty()
 
   var hasty = copy diver
   hasty.ascend_to(0)
-  diver.follow(diver.plan())
+  follow(edit diver, diver.plan().stops)
   expect hasty.breach() is not none and diver.breach() is none
 }
 
 test "a student between two levels who can't reach the upper one stops where they are" {
-  var diver = at_wreck(1000 * hour)
+  var diver = at_wreck(classroom, 1000 * hour)
   diver.move_to(20_500, 1)
   expect diver.plan().stops.map(stop => stop.depth_mm)
     == [20_500, 18_000, 15_000, 12_000, 9000, 6000, 3000]
@@ -319,7 +261,7 @@ test "a student between two levels who can't reach the upper one stops where the
 
 test "a student who makes every stop, and climbs at just the speed that's exported, is safe" {
   // The climb to 3 metres is a millimetre more than ten seconds' worth.
-  var diver = at_wreck(25 * minute)
+  var diver = at_wreck(classroom, 25 * minute)
   diver.ascend_to(4501)
   plan = diver.plan()
 
@@ -335,35 +277,33 @@ test "a student who makes every stop, and climbs at just the speed that's export
 }
 
 test "after a missed stop there's no plan until the student is back below the ceiling" {
-  var diver = at_wreck(25 * minute)
+  var diver = at_wreck(classroom, 25 * minute)
   diver.ascend_to(0)
   expect diver.plan() fails :above_ceiling(Ceiling { compartment: some(1), .. })
 
   diver.move_to(9000, 30)
   recorded = diver.breach()
-  diver.follow(diver.plan())
+  follow(edit diver, diver.plan().stops)
   expect recorded is not none and diver.breach() == recorded and diver.depth_mm() == 0
 }
 
 test "a mix that can never clear a stop is reported, and a leaner one gets a plan" {
   // Air at 3 metres has 1027 mbar of nitrogen, which this slow compartment can't bring up.
-  var diver = Diver.new([classroom[0], row_of(hour, 1010, 100)])
-  diver.visit(20_000, hour)
+  var diver = descended([classroom[0], (hour, 1010, 100)], 20_000, stay: hour)
   expect diver.plan() fails :trapped(Trap { depth_mm: 3000, compartment: 1 })
 
   diver.set_mix(700)
-  diver.follow(diver.plan())
+  follow(edit diver, diver.plan().stops)
   expect diver.breach() is none
 }
 
 test "a slow compartment that fills during another's stop is noticed" {
   // The second row could go up at first, but not after the wait that the first one needs.
-  rows = [row_of(10 * minute, 1310, 100), row_of(hour, 1000, 100)]
-  var both = Diver.new(rows), slow = Diver.new(rows[1..])
-  for step in [(30_000, 1), (30_000, 3 * minute), (3000, 1)] {
-    both.play(Step { place: :at(step.0), seconds: step.1, mix: 1000 })
-    slow.play(Step { place: :at(step.0), seconds: step.1, mix: 1000 })
-  }
+  rows = [(10 * minute, 1310, 100), (hour, 1000, 100)]
+  var both = descended(rows, 30_000, 1, stay: 3 * minute, mix: 1000)
+  var slow = descended(rows[1..], 30_000, 1, stay: 3 * minute, mix: 1000)
+  both.move_to(3000, 1)
+  slow.move_to(3000, 1)
 
   expect slow.plan().stops.is_empty()
   expect both.plan() fails :trapped(Trap { depth_mm: 3000, compartment: 1 })
@@ -373,19 +313,16 @@ test "a trap can be at a deep stop, and name any row" {
   // Pure nitrogen at 9 metres has 1900 mbar. This row allows 1820 at 6 metres, and it's too slow
   // to give off the difference on the way. At 12 metres the 2200 mbar clears the 2210 allowed at 9.
   row = each(0..3)
-  var rows = List.filled(3, row_of(5 * minute, 3000, 180))
-  rows[row] = row_of(hour, 1040, 130)
+  var rows = List.filled(3, (5 * minute, 3000, 180))
+  rows[row] = (hour, 1040, 130)
 
-  var diver = Diver.new(rows)
-  diver.set_mix(1000)
-  diver.visit(20_000, 100 * hour)
+  diver = descended(rows, 20_000, stay: 100 * hour, mix: 1000)
   expect diver.plan() fails :trapped(trap) and trap == Trap { depth_mm: 9000, compartment: row }
 }
 
 // Each plan should take a few dozen steps. At millions, this runs out of time.
 test "a simulator can ask for a plan at every second while a slow compartment traps the student" {
-  var diver = Diver.new([row_of(24 * hour, 1000, 100)])
-  diver.visit(4000, 100 * hour)
+  var diver = descended([(24 * hour, 1000, 100)], 4000, stay: 100 * hour)
   diver.ascend_to(3000)
   for _ in 0..hour {
     expect diver.plan() fails :trapped(Trap { depth_mm: 3000, compartment: 0 })
@@ -407,14 +344,12 @@ test "a row that can never clear is reported without waiting for it to settle" (
   offset: Offset,
   row: RowIndex,
 ) {
-  var rows = List.filled(3, row_of(5 * minute, 100_000, 100))
-  rows[row] = row_of(half_time, at_surface, 100)
+  var rows = List.filled(3, (5 * minute, 100_000, 100))
+  rows[row] = (half_time, at_surface, 100)
   depth = level * 3000 - offset
 
   // The leaner mix leaves the row giving off nitrogen, but never enough.
-  var diver = Diver.new(rows)
-  diver.set_mix(1000)
-  diver.visit(depth, 7 * half_time)
+  var diver = descended(rows, depth, stay: 7 * half_time, mix: 1000)
   diver.set_mix(990)
   for _ in 0..1000 {
     expect diver.plan() fails :trapped(trap) and trap == Trap { depth_mm: depth, compartment: row }
@@ -423,9 +358,8 @@ test "a row that can never clear is reported without waiting for it to settle" (
 
 test "a trap names the row that never clears, and not an earlier one that fills during the wait" {
   // At 3 metres the first row is ready at once, and only fills while the student waits in vain.
-  var diver = Diver.new([row_of(24 * hour, 1000, 100), row_of(minute, 1000, 100)])
-  diver.set_mix(1000)
-  diver.visit(3000, 10 * minute)
+  var diver =
+    descended([(24 * hour, 1000, 100), (minute, 1000, 100)], 3000, stay: 10 * minute, mix: 1000)
   expect diver.plan() fails :trapped(Trap { depth_mm: 3000, compartment: 1 })
 
   // Once neither can clear, they tie.
@@ -434,16 +368,16 @@ test "a trap names the row that never clears, and not an earlier one that fills 
 }
 
 test "a copy has the same table, nitrogen, depth, mix and record, and then goes its own way" {
-  var diver = at_wreck(25 * minute)
+  var diver = at_wreck(classroom, 25 * minute)
   diver.set_mix(680)
   diver.ascend_to(500)
   recorded = diver.breach()
-  held = diver.microbars(0)
+  held = microbars(diver, 0)
 
   var other = diver.copy()
   expect other == diver and recorded is not none
 
   other.ascend_to(0)
-  expect other.breach() != recorded and other.microbars(0) != held
-  expect diver.breach() == recorded and diver.microbars(0) == held and diver.depth_mm() == 500
+  expect other.breach() != recorded and microbars(other, 0) != held
+  expect diver.breach() == recorded and microbars(diver, 0) == held and diver.depth_mm() == 500
 }

@@ -17,6 +17,9 @@ pub const lesson: [Row; 3] = [(300, 2600, 160), (1200, 1900, 130), (4800, 1450, 
 // This has the lesson's half-times with higher limits, so its stops are shorter.
 pub const looser_lesson: [Row; 3] = [(300, 2900, 180), (1200, 1900, 140), (4800, 1500, 115)]
 
+// The same half-times with higher limits still, for tests that need no table in particular.
+pub const classroom: [Row; 3] = [(300, 3000, 180), (1200, 2100, 140), (4800, 1600, 115)]
+
 pub fn diver_with(rows: [Row]) -> Diver {
   Diver.new(rows.map(row => Compartment {
     half_time_seconds: row.0,
