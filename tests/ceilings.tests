@@ -1,9 +1,10 @@
 // Tries the ceiling, using only what the simulator can call.
 
-import ../ascent { Breach, Ceiling, Diver }
+import ../ascent { Breach, Ceiling, Diver, Loading }
 import ./generated { Oxygen, ShortRows, ShortVisits, short_dive }
 import ./students {
-  at_wreck, depths_and_seconds, descended, follow, hurt_by_climb, is_too_full, lesson, visit,
+  at_wreck, classroom, depths_and_seconds, descended, diver_with, follow, hour, hurt_by_climb,
+  is_too_full, lesson, minute, visit,
 }
 
 // A student who has made the lesson's first dive, rested for 10 minutes, and gone down again.
@@ -20,6 +21,47 @@ fn record_at_ceiling(start: Diver) -> Breach? {
   diver.ascend_to(diver.ceiling().depth_mm)
   diver.stay(600)
   diver.breach()
+}
+
+test "the ceiling passes from a fast compartment to a slow one as the student lingers" {
+  var diver = diver_with(classroom)
+  expect diver.ceiling() == Ceiling { depth_mm: 0, compartment: none }
+
+  visit(edit diver, 40_000, stay: 10 * minute)
+  expect diver.ceiling().compartment == 0
+  diver.stay(30 * minute)
+  expect diver.ceiling().compartment == 1
+
+  // Saturated at 5 bars, the slowest holds 3950 mbar, and (3950 - 1600) / 115 is 20.4348.
+  diver.stay(1000 * hour)
+  expect diver.ceiling() == Ceiling { depth_mm: 20_435, compartment: 2 }
+  expect diver.loading(2) == Loading { nitrogen_microbar: 3_950_000, limit_microbar: 6_200_000 }
+}
+
+test "the first of two equal compartments is the one responsible" {
+  diver = at_wreck([classroom[0], classroom[2], classroom[2]], 10 * hour)
+  expect diver.ceiling().compartment == 1
+}
+
+test "a student may be exactly at the ceiling, but not a millimetre above it" {
+  var diver = at_wreck([(24 * hour, 1600, 115)], 1000 * hour)
+  diver.move_to(20_435, 1)
+  expect diver.ceiling().depth_mm == 20_435 and diver.breach() is none
+
+  diver.move_to(20_434, 1)
+  expect diver.breach() is some(breach) and breach.seconds == 1
+}
+
+test "there can be a ceiling and a stop just for the gas that's absorbed on the way up" {
+  var diver = diver_with([(5 * minute, 1500, 100)])
+  diver.move_to(60_000, 1)
+  expect diver.tissues[0].tolerates(0)
+  expect diver.ceiling().depth_mm == 6015 and not diver.plan().stops.is_empty()
+
+  var hasty = copy diver
+  hasty.ascend_to(0)
+  follow(edit diver, diver.plan().stops)
+  expect hasty.breach() is not none and diver.breach() is none
 }
 
 test "a student on a repeat dive can go up to the ceiling" {
@@ -122,7 +164,7 @@ test "the ceiling is the shallowest depth that a student can go up to" (
   expect has_right_ceiling(diver)
 }
 
-test "so it is all through the lesson's repeat dives" {
+test "the ceiling is right, and safe to go up to, all through the lesson's repeat dives" {
   var diver = on_repeat_dive(each(12_000, 21_437, 30_000, 42_001))
   for _ in 0..60 {
     expect has_right_ceiling(diver) and record_at_ceiling(diver) is none

@@ -1,10 +1,157 @@
-// Tries plans and slates for generated tables and dives, using only what the simulator can call.
+// Tries plans and traps, using only what the simulator can call.
 
-import ../ascent { Diver, NoPlan, NoSlate }
+import ../ascent { Ceiling, Diver, NoPlan, ascent_mm_per_second }
 import ../model/planner { Plan, Stop, Trap }
 import ./generated { LongRows, LongVisits, long_dive, table_of }
 import ./students {
-  Row, depths_and_seconds, descended, hurt_by_climb, is_over_a_limit, next_level, seconds_of_stops,
+  Row, at_wreck, classroom, depths_and_seconds, descended, diver_with, follow, hour, hurt_by_climb,
+  is_over_a_limit, minute, next_level, visit,
+}
+
+test "a short dive needs no stops, and the surface needs no trip" {
+  expect at_wreck(classroom, minute).plan() == Plan { stops: [], seconds_to_surface: 267 }
+  expect diver_with(classroom).plan() == Plan { stops: [], seconds_to_surface: 0 }
+}
+
+test "the trip back grows for as long as the student lingers" {
+  var diver = at_wreck(classroom, 15 * minute)
+  for _ in 0..45 {
+    before = diver.plan().seconds_to_surface
+    diver.stay(minute)
+    expect diver.plan().seconds_to_surface > before
+  }
+}
+
+test "a second dive has a longer trip back than the same dive had the first time" {
+  var diver = at_wreck(classroom, 25 * minute)
+  first = diver.plan()
+  follow(edit diver, first.stops)
+  diver.stay(hour)
+  visit(edit diver, 40_000, stay: 25 * minute)
+  expect diver.plan().seconds_to_surface > first.seconds_to_surface + 10 * minute
+  expect diver.breach() is none
+}
+
+test "a leaner mix shortens the trip back" {
+  var diver = at_wreck(classroom, 25 * minute)
+  on_air = diver.plan()
+  diver.set_mix(500)
+  expect diver.plan().seconds_to_surface < on_air.seconds_to_surface
+}
+
+test "a student between two levels who can't reach the upper one stops where they are" {
+  var diver = at_wreck(classroom, 1000 * hour)
+  diver.move_to(20_500, 1)
+  expect diver.plan().stops.map(stop => stop.depth_mm)
+    == [20_500, 18_000, 15_000, 12_000, 9000, 6000, 3000]
+}
+
+test "a student who makes every stop, and climbs at just the speed that's exported, is safe" {
+  // The climb to 3 metres is a millimetre more than ten seconds' worth.
+  var diver = at_wreck(classroom, 25 * minute)
+  diver.ascend_to(4501)
+  plan = diver.plan()
+
+  for (depth, seconds) in plan.stops.map(stop => (stop.depth_mm, stop.seconds)) + [(0, 0)] {
+    while diver.depth_mm() > depth {
+      diver.move_to(max(diver.depth_mm() - ascent_mm_per_second, depth), 1)
+    }
+
+    diver.stay(seconds)
+  }
+
+  expect diver.breach() is none
+}
+
+test "after a missed stop there's no plan until the student is back below the ceiling" {
+  var diver = at_wreck(classroom, 25 * minute)
+  diver.ascend_to(0)
+  expect diver.plan() fails :above_ceiling(Ceiling { compartment: some(1), .. })
+
+  diver.move_to(9000, 30)
+  recorded = diver.breach()
+  follow(edit diver, diver.plan().stops)
+  expect recorded is not none and diver.breach() == recorded and diver.depth_mm() == 0
+}
+
+test "a mix that can never clear a stop is reported, and a leaner one gets a plan" {
+  // Air at 3 metres has 1027 mbar of nitrogen, which this slow compartment can't bring up.
+  var diver = descended([classroom[0], (hour, 1010, 100)], 20_000, stay: hour)
+  expect diver.plan() fails :trapped(Trap { depth_mm: 3000, compartment: 1 })
+
+  diver.set_mix(700)
+  follow(edit diver, diver.plan().stops)
+  expect diver.breach() is none
+}
+
+test "a slow compartment that fills during another's stop is noticed" {
+  // The second row could go up at first, but not after the wait that the first one needs.
+  rows = [(10 * minute, 1310, 100), (hour, 1000, 100)]
+  var both = descended(rows, 30_000, 1, stay: 3 * minute, mix: 1000)
+  var slow = descended(rows[1..], 30_000, 1, stay: 3 * minute, mix: 1000)
+  both.move_to(3000, 1)
+  slow.move_to(3000, 1)
+
+  expect slow.plan().stops.is_empty()
+  expect both.plan() fails :trapped(Trap { depth_mm: 3000, compartment: 1 })
+}
+
+test "a trap can be at a deep stop, and name any row" {
+  // Pure nitrogen at 9 metres has 1900 mbar. This row allows 1820 at 6 metres, and it's too slow
+  // to give off the difference on the way. At 12 metres the 2200 mbar clears the 2210 allowed at 9.
+  row = each(0..3)
+  var rows = List.filled(3, (5 * minute, 3000, 180))
+  rows[row] = (hour, 1040, 130)
+
+  diver = descended(rows, 20_000, stay: 100 * hour, mix: 1000)
+  expect diver.plan() fails :trapped(trap) and trap == Trap { depth_mm: 9000, compartment: row }
+}
+
+// Each plan should take a few dozen steps. At millions, this runs out of time.
+test "a simulator can ask for a plan at every second while a slow compartment traps the student" {
+  var diver = descended([(24 * hour, 1000, 100)], 4000, stay: 100 * hour)
+  diver.ascend_to(3000)
+  for _ in 0..hour {
+    expect diver.plan() fails :trapped(Trap { depth_mm: 3000, compartment: 0 })
+    diver.stay(1)
+  }
+}
+
+type SlowHalfTime = Int where hour <= it <= 3 * hour
+type TightLimit = Int where 1000 <= it <= 1100
+type Level = Int where 1 <= it <= 10
+type Offset = Int where 0 <= it <= 1000
+type RowIndex = Int where 0 <= it < 3
+
+// A planner that waited to see the row settle would rehearse many hours for each of these plans.
+test "a row that can never clear is reported without waiting for it to settle" (
+  half_time: SlowHalfTime,
+  at_surface: TightLimit,
+  level: Level,
+  offset: Offset,
+  row: RowIndex,
+) {
+  var rows = List.filled(3, (5 * minute, 100_000, 100))
+  rows[row] = (half_time, at_surface, 100)
+  depth = level * 3000 - offset
+
+  // The leaner mix leaves the row giving off nitrogen, but never enough.
+  var diver = descended(rows, depth, stay: 7 * half_time, mix: 1000)
+  diver.set_mix(990)
+  for _ in 0..1000 {
+    expect diver.plan() fails :trapped(trap) and trap == Trap { depth_mm: depth, compartment: row }
+  }
+}
+
+test "a trap names the row that never clears, and not an earlier one that fills during the wait" {
+  // At 3 metres the first row is ready at once, and only fills while the student waits in vain.
+  var diver =
+    descended([(24 * hour, 1000, 100), (minute, 1000, 100)], 3000, stay: 10 * minute, mix: 1000)
+  expect diver.plan() fails :trapped(Trap { depth_mm: 3000, compartment: 1 })
+
+  // Once neither can clear, they tie.
+  diver.stay(100 * hour)
+  expect diver.plan() fails :trapped(Trap { depth_mm: 3000, compartment: 0 })
 }
 
 type Answer = plan(Plan) | no_plan(NoPlan)
@@ -151,85 +298,4 @@ test "asking again on the way up gives the rest of the same plan" (
   }
 
   expect diver.depth_mm() == 0
-}
-
-type SlateAnswer = slate(Plan) | no_slate(NoSlate)
-
-fn slate_answer(diver: Diver) -> SlateAnswer {
-  SlateAnswer.slate(diver.slate()) catch reason { :no_slate(reason) }
-}
-
-// Whether a row would still be hurt by the climb after every tissue has stopped changing.
-fn is_never_ready(start: Diver, row: Size, level: Int) -> Bool {
-  var diver = copy start
-  diver.stay(Int.max_value())
-  hurt_by_climb(diver, level).has(row)
-}
-
-// The slow, obvious slate. At each level it waits whole minutes until it has waited as long as the
-// plan does there, and then until the climb doesn't hurt.
-fn plain_slate(start: Diver) -> SlateAnswer {
-  plan = start.plan() catch reason { return :no_slate(:no_plan(reason)) }
-
-  var diver = copy start, slate = Plan { stops: [], seconds_to_surface: 0 }
-  while diver.depth_mm() > 0 {
-    depth_mm = diver.depth_mm()
-    level = next_level(depth_mm)
-    planned = plan.stops.first_where(stop => stop.depth_mm == depth_mm)
-    var stop: Stop? = none, seconds = 0
-    loop {
-      var compartment: Size = 0
-      if planned is some(least) and seconds < least.seconds {
-        compartment = least.compartment
-      } else {
-        compartment = hurt_by_climb(diver, level).first() else break
-        if is_never_ready(diver, compartment, level) {
-          return :no_slate(:trapped(Trap { depth_mm, compartment }))
-        }
-      }
-
-      diver.stay(60)
-      seconds += 60
-      stop = Stop { depth_mm, seconds, compartment }
-    }
-
-    if stop is some(made) { slate.stops.push(made) }
-    diver.ascend_to(level)
-    slate.seconds_to_surface += seconds + (depth_mm - level).ceil_div(150)
-  }
-
-  :slate(slate)
-}
-
-test "the slate, or the reason for none, is the one that a plain search finds" (
-  rows: LongRows,
-  visits: LongVisits,
-) {
-  diver = long_dive(rows, visits)
-  expect slate_answer(diver) == plain_slate(diver)
-}
-
-// Generated dives seldom need more than rounding up. These do, since a quick row makes deep stops
-// while the slow ones are still filling.
-test "so it is where minutes are added, or whole minutes trap the student" {
-  quick = (30, 1050, 100)
-  var lengthened = 0, trapped = 0
-  for at_surface in [1000, 1020, 1100, 1200] {
-    slow = (300, at_surface, 200)
-    slower = (600, at_surface, 120)
-    for rows in [[quick, slow, slower], [slower, slow, quick]] {
-      for stay in 0..120 by 10 {
-        diver = descended(rows, 14_000, 20, stay)
-        found = slate_answer(diver)
-        expect found == plain_slate(diver)
-        if found is :no_slate(:trapped(_)) { trapped += 1 }
-        if found is :slate(slate) {
-          rounded = diver.plan().stops.sum(stop => stop.seconds.ceil_div(60) * 60)
-          if seconds_of_stops(slate) > rounded { lengthened += 1 }
-        }
-      }
-    }
-  }
-
-  expect lengthened > 0 and trapped > 0
 }

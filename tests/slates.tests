@@ -1,9 +1,12 @@
 // Tries the slate, using only what the simulator can call.
 
-import ../ascent { Ceiling, Diver }
+import ../ascent { Ceiling, Diver, NoSlate }
 import ../model/planner { Plan, Stop, Trap }
 import ../model/pressure { Depth }
-import ./students { descended, diver_with, follow, lesson, looser_lesson }
+import ./generated { LongRows, LongVisits, long_dive }
+import ./students {
+  descended, diver_with, follow, hurt_by_climb, lesson, looser_lesson, next_level, seconds_of_stops,
+}
 
 // Each stop is a depth, its seconds and its row.
 fn trip(stops: [(Depth, Int, Size)], seconds_to_surface: Int) -> Plan {
@@ -123,4 +126,85 @@ test "there's no slate if whole minutes would trap the student, though the plan 
 
   expect diver.slate() fails :trapped(Trap { depth_mm: 3000, compartment: 1 })
   expect not goes_over_a_limit(diver, diver.plan().stops)
+}
+
+type SlateAnswer = slate(Plan) | no_slate(NoSlate)
+
+fn slate_answer(diver: Diver) -> SlateAnswer {
+  SlateAnswer.slate(diver.slate()) catch reason { :no_slate(reason) }
+}
+
+// Whether a row would still be hurt by the climb after every tissue has stopped changing.
+fn is_never_ready(start: Diver, row: Size, level: Int) -> Bool {
+  var diver = copy start
+  diver.stay(Int.max_value())
+  hurt_by_climb(diver, level).has(row)
+}
+
+// The slow, obvious slate. At each level it waits whole minutes until it has waited as long as the
+// plan does there, and then until the climb doesn't hurt.
+fn plain_slate(start: Diver) -> SlateAnswer {
+  plan = start.plan() catch reason { return :no_slate(:no_plan(reason)) }
+
+  var diver = copy start, slate = Plan { stops: [], seconds_to_surface: 0 }
+  while diver.depth_mm() > 0 {
+    depth_mm = diver.depth_mm()
+    level = next_level(depth_mm)
+    planned = plan.stops.first_where(stop => stop.depth_mm == depth_mm)
+    var stop: Stop? = none, seconds = 0
+    loop {
+      var compartment: Size = 0
+      if planned is some(least) and seconds < least.seconds {
+        compartment = least.compartment
+      } else {
+        compartment = hurt_by_climb(diver, level).first() else break
+        if is_never_ready(diver, compartment, level) {
+          return :no_slate(:trapped(Trap { depth_mm, compartment }))
+        }
+      }
+
+      diver.stay(60)
+      seconds += 60
+      stop = Stop { depth_mm, seconds, compartment }
+    }
+
+    if stop is some(made) { slate.stops.push(made) }
+    diver.ascend_to(level)
+    slate.seconds_to_surface += seconds + (depth_mm - level).ceil_div(150)
+  }
+
+  :slate(slate)
+}
+
+test "the slate, or the reason for none, is the one that a plain search finds" (
+  rows: LongRows,
+  visits: LongVisits,
+) {
+  diver = long_dive(rows, visits)
+  expect slate_answer(diver) == plain_slate(diver)
+}
+
+// Generated dives seldom need more than rounding up. These do, since a quick row makes deep stops
+// while the slow ones are still filling.
+test "a plain search agrees where minutes are added, or whole minutes trap the student" {
+  quick = (30, 1050, 100)
+  var lengthened = 0, trapped = 0
+  for at_surface in [1000, 1020, 1100, 1200] {
+    slow = (300, at_surface, 200)
+    slower = (600, at_surface, 120)
+    for rows in [[quick, slow, slower], [slower, slow, quick]] {
+      for stay in 0..120 by 10 {
+        diver = descended(rows, 14_000, 20, stay)
+        found = slate_answer(diver)
+        expect found == plain_slate(diver)
+        if found is :no_slate(:trapped(_)) { trapped += 1 }
+        if found is :slate(slate) {
+          rounded = diver.plan().stops.sum(stop => stop.seconds.ceil_div(60) * 60)
+          if seconds_of_stops(slate) > rounded { lengthened += 1 }
+        }
+      }
+    }
+  }
+
+  expect lengthened > 0 and trapped > 0
 }
