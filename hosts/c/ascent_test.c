@@ -17,10 +17,19 @@
 
 enum { MINUTE = 60, HOUR = 3600, ROWS = 3 };
 
+// ---- Tables and students ----
+
+// These two tables are the same as in tests/students.tests.
 static const ascent_Compartment classroom[ROWS] = {
   {.half_time_seconds = 5 * MINUTE, .surface_limit_mbar = 3000, .limit_mbar_per_metre = 180},
   {.half_time_seconds = 20 * MINUTE, .surface_limit_mbar = 2100, .limit_mbar_per_metre = 140},
   {.half_time_seconds = 80 * MINUTE, .surface_limit_mbar = 1600, .limit_mbar_per_metre = 115},
+};
+
+static const ascent_Compartment looser_lesson[ROWS] = {
+  {.half_time_seconds = 300, .surface_limit_mbar = 2900, .limit_mbar_per_metre = 180},
+  {.half_time_seconds = 1200, .surface_limit_mbar = 1900, .limit_mbar_per_metre = 140},
+  {.half_time_seconds = 4800, .surface_limit_mbar = 1500, .limit_mbar_per_metre = 115},
 };
 
 static ascent_Diver new_diver(const ascent_Compartment *table, size_t rows) {
@@ -28,6 +37,29 @@ static ascent_Diver new_diver(const ascent_Compartment *table, size_t rows) {
   CHECK(made.kind == ascent_DiverOrBadTable_ok);
   return made.ok;
 }
+
+static ascent_Diver at_30_metres(void) {
+  ascent_Diver diver = new_diver(looser_lesson, ROWS);
+  MUST(ascent_Diver_move_to(&diver, 30000, 90));
+  return diver;
+}
+
+// Half-times from 5 minutes to a day. The slowest row barely clears 3 m on air, so a little more
+// nitrogen in it adds days of stops.
+static ascent_Diver with_sixteen_rows(void) {
+  ascent_Compartment table[16];
+  int64_t half_time = 5 * MINUTE;
+  for (int row = 0; row < 16; row++, half_time = half_time * 1458 / 1000) {
+    table[row] = (ascent_Compartment){
+      .half_time_seconds = half_time,
+      .surface_limit_mbar = 3000 - 131 * row,
+      .limit_mbar_per_metre = 175 - 5 * row,
+    };
+  }
+  return new_diver(table, 16);
+}
+
+// ---- Helpers ----
 
 static int64_t nitrogen(const ascent_Diver *diver, int64_t row) {
   ascent_LoadingOrNone loading = ascent_Diver_loading(diver, row);
@@ -38,6 +70,60 @@ static int64_t nitrogen(const ascent_Diver *diver, int64_t row) {
 static bool is_refused(ascent_NothingOrBadInput answer, ascent_BadInput reason) {
   return answer.kind == ascent_NothingOrBadInput_failed && answer.failed == reason;
 }
+
+static ascent_Plan plan_for(const ascent_Diver *diver) {
+  ascent_PlanOrNoPlan answer = ascent_Diver_plan(diver);
+  CHECK(answer.kind == ascent_PlanOrNoPlan_ok);
+  return answer.ok;
+}
+
+static ascent_Plan slate_for(const ascent_Diver *diver) {
+  ascent_PlanOrNoSlate answer = ascent_Diver_slate(diver);
+  CHECK(answer.kind == ascent_PlanOrNoSlate_ok);
+  return answer.ok;
+}
+
+// Follows a plan or a slate to the surface, frees it, and returns how many stops it had.
+static size_t follow(ascent_Diver *diver, ascent_Plan plan) {
+  size_t count = plan.stops.size;
+  for (size_t i = 0; i < count; i++) {
+    MUST(ascent_Diver_ascend_to(diver, plan.stops.data[i].depth_mm));
+    MUST(ascent_Diver_stay(diver, plan.stops.data[i].seconds));
+  }
+  MUST(ascent_Diver_ascend_to(diver, 0));
+  ascent_drop_Plan(&plan);
+  return count;
+}
+
+static size_t follow_plan(ascent_Diver *diver) { return follow(diver, plan_for(diver)); }
+
+static void check_one_stop(const ascent_Diver *diver, int64_t seconds, int64_t row) {
+  ascent_Plan plan = plan_for(diver);
+  CHECK(plan.stops.size == 1);
+  ascent_Stop stop = plan.stops.data[0];
+  CHECK(stop.depth_mm == 3000 && stop.seconds == seconds && stop.compartment == row);
+  ascent_drop_Plan(&plan);
+}
+
+static bool is_countdown(ascent_TimeLeftOrTimeLeftRefusal answer, int64_t seconds, int64_t row) {
+  return answer.kind == ascent_TimeLeftOrTimeLeftRefusal_ok && answer.ok.kind == ascent_TimeLeft_countdown &&
+         answer.ok.countdown.seconds == seconds && answer.ok.countdown.compartment == row;
+}
+
+static ascent_BreakNeeded break_for(const ascent_Diver *diver, int64_t depth, int64_t descent, int64_t stay) {
+  ascent_BreakNeededOrBreakRefusal answer = ascent_Diver_break_needed(diver, depth, descent, stay);
+  CHECK(answer.kind == ascent_BreakNeededOrBreakRefusal_ok);
+  return answer.ok;
+}
+
+static bool has_no_break(ascent_BreakNeededOrBreakRefusal answer, ascent_BreakRefusal reason) {
+  return answer.kind == ascent_BreakNeededOrBreakRefusal_failed && answer.failed == reason;
+}
+
+// This goes by the processor's time, so that a busy machine doesn't fail it.
+static bool is_live(clock_t began, int questions) { return (clock() - began) / questions < CLOCKS_PER_SEC / 10; }
+
+// ---- Diving, bad input and copies ----
 
 static void test_fast_forward(void) {
   ascent_Diver fast = new_diver(classroom, ROWS), slow = new_diver(classroom, ROWS);
@@ -75,31 +161,60 @@ static void test_bad_input_does_not_abort(void) {
   ascent_drop_Diver(&diver);
 }
 
-static ascent_Plan plan_for(const ascent_Diver *diver) {
-  ascent_PlanOrNoPlan answer = ascent_Diver_plan(diver);
-  CHECK(answer.kind == ascent_PlanOrNoPlan_ok);
-  return answer.ok;
+static void test_copy(void) {
+  ascent_Diver original = at_30_metres(), lingerer, spare;
+  ascent_Diver_copy(&original, &lingerer);
+  MUST(ascent_Diver_stay(&lingerer, 1200));
+  check_one_stop(&lingerer, 188, 1);
+
+  // One copy is freed before the original, and one after it.
+  ascent_Diver_copy(&original, &spare);
+  ascent_drop_Diver(&spare);
+  CHECK(follow_plan(&original) == 0);
+  ascent_drop_Diver(&original);
+  check_one_stop(&lingerer, 188, 1);
+  ascent_drop_Diver(&lingerer);
 }
 
-static ascent_Plan slate_for(const ascent_Diver *diver) {
-  ascent_PlanOrNoSlate answer = ascent_Diver_slate(diver);
-  CHECK(answer.kind == ascent_PlanOrNoSlate_ok);
-  return answer.ok;
+// ---- The ceiling ----
+
+static void test_ceiling(void) {
+  const ascent_Compartment row = {.half_time_seconds = 300, .surface_limit_mbar = 2600, .limit_mbar_per_metre = 160};
+  ascent_Diver diver = new_diver(&row, 1);
+  MUST(ascent_Diver_move_to(&diver, 60000, 2 * MINUTE));
+  MUST(ascent_Diver_stay(&diver, 150));
+
+  ascent_Ceiling ceiling = ascent_Diver_ceiling(&diver);
+  CHECK(ceiling.depth_mm == 954 && ceiling.compartment.is_some && ceiling.compartment.value == 0);
+  MUST(ascent_Diver_ascend_to(&diver, ceiling.depth_mm));
+  CHECK(!ascent_Diver_breach(&diver).is_some);
+  ascent_drop_Diver(&diver);
 }
 
-// Follows a plan or a slate to the surface, frees it, and returns how many stops it had.
-static size_t follow(ascent_Diver *diver, ascent_Plan plan) {
-  size_t count = plan.stops.size;
-  for (size_t i = 0; i < count; i++) {
-    MUST(ascent_Diver_ascend_to(diver, plan.stops.data[i].depth_mm));
-    MUST(ascent_Diver_stay(diver, plan.stops.data[i].seconds));
+// This is the most work: every row fills on the longest climb, and gets nearly to the top of it.
+static void test_ceiling_is_quick(void) {
+  ascent_Compartment table[16];
+  for (int row = 0; row < 16; row++) {
+    table[row] = (ascent_Compartment){
+      .half_time_seconds = 6 * HOUR - row * MINUTE,
+      .surface_limit_mbar = 1000,
+      .limit_mbar_per_metre = 100,
+    };
   }
-  MUST(ascent_Diver_ascend_to(diver, 0));
-  ascent_drop_Plan(&plan);
-  return count;
+
+  ascent_Diver diver = new_diver(table, 16);
+  MUST(ascent_Diver_move_to(&diver, ascent_max_depth_mm, 1));
+  clock_t began = clock();
+  for (int second = 0; second < MINUTE; second++) {
+    ascent_Ceiling ceiling = ascent_Diver_ceiling(&diver);
+    CHECK(ceiling.compartment.is_some && ceiling.compartment.value == 15);
+    MUST(ascent_Diver_stay(&diver, 1));
+  }
+  CHECK(is_live(began, MINUTE));
+  ascent_drop_Diver(&diver);
 }
 
-static size_t follow_plan(ascent_Diver *diver) { return follow(diver, plan_for(diver)); }
+// ---- Plans and slates ----
 
 // A simulator that plans again at every second, and does what the first stop says.
 static void test_live_countdown(void) {
@@ -171,6 +286,42 @@ static void test_trap(void) {
   ascent_drop_Diver(&diver);
 }
 
+static void test_slate(void) {
+  ascent_Diver diver = at_30_metres();
+  MUST(ascent_Diver_stay(&diver, 1200));
+  ascent_Plan slate = slate_for(&diver);
+  CHECK(slate.stops.size == 1 && slate.seconds_to_surface == 440);
+  ascent_Stop stop = slate.stops.data[0];
+  CHECK(stop.depth_mm == 3000 && stop.seconds == 240 && stop.compartment == 1);
+  ascent_drop_Plan(&slate);
+
+  MUST(ascent_Diver_stay(&diver, 600));
+  MUST(ascent_Diver_ascend_to(&diver, 0));
+  ascent_PlanOrNoSlate answer = ascent_Diver_slate(&diver);
+  CHECK(answer.kind == ascent_PlanOrNoSlate_failed && answer.failed.kind == ascent_NoSlate_no_plan);
+  ascent_NoPlan reason = answer.failed.no_plan;
+  CHECK(reason.kind == ascent_NoPlan_above_ceiling && reason.above_ceiling.depth_mm == 2863);
+  ascent_drop_Diver(&diver);
+}
+
+// The slow row can't clear 3 m on air once it's over its surface limit, and whole minutes take it there.
+static void test_slate_that_would_trap(void) {
+  const ascent_Compartment table[] = {
+    {.half_time_seconds = MINUTE, .surface_limit_mbar = 1100, .limit_mbar_per_metre = 110},
+    {.half_time_seconds = 20 * MINUTE, .surface_limit_mbar = 1020, .limit_mbar_per_metre = 110},
+  };
+
+  ascent_Diver diver = new_diver(table, 2);
+  MUST(ascent_Diver_move_to(&diver, 15000, 30));
+  MUST(ascent_Diver_stay(&diver, 270));
+
+  ascent_PlanOrNoSlate answer = ascent_Diver_slate(&diver);
+  CHECK(answer.kind == ascent_PlanOrNoSlate_failed && answer.failed.kind == ascent_NoSlate_trapped);
+  CHECK(answer.failed.trapped.depth_mm == 3000 && answer.failed.trapped.compartment == 1);
+  CHECK(follow_plan(&diver) == 3 && !ascent_Diver_breach(&diver).is_some);
+  ascent_drop_Diver(&diver);
+}
+
 // The deepest and longest dive, on pure nitrogen, with half-times up to the longest.
 static void test_largest_dive(void) {
   ascent_Compartment table[16];
@@ -199,45 +350,7 @@ static void test_largest_dive(void) {
   ascent_drop_Diver(&diver);
 }
 
-static const ascent_Compartment lookout[ROWS] = {
-  {.half_time_seconds = 300, .surface_limit_mbar = 2900, .limit_mbar_per_metre = 180},
-  {.half_time_seconds = 1200, .surface_limit_mbar = 1900, .limit_mbar_per_metre = 140},
-  {.half_time_seconds = 4800, .surface_limit_mbar = 1500, .limit_mbar_per_metre = 115},
-};
-
-static ascent_Diver at_30_metres(void) {
-  ascent_Diver diver = new_diver(lookout, ROWS);
-  MUST(ascent_Diver_move_to(&diver, 30000, 90));
-  return diver;
-}
-
-static void check_one_stop(const ascent_Diver *diver, int64_t seconds, int64_t row) {
-  ascent_Plan plan = plan_for(diver);
-  CHECK(plan.stops.size == 1);
-  ascent_Stop stop = plan.stops.data[0];
-  CHECK(stop.depth_mm == 3000 && stop.seconds == seconds && stop.compartment == row);
-  ascent_drop_Plan(&plan);
-}
-
-static void test_copy(void) {
-  ascent_Diver original = at_30_metres(), lingerer, spare;
-  ascent_Diver_copy(&original, &lingerer);
-  MUST(ascent_Diver_stay(&lingerer, 1200));
-  check_one_stop(&lingerer, 188, 1);
-
-  // One copy is freed before the original, and one after it.
-  ascent_Diver_copy(&original, &spare);
-  ascent_drop_Diver(&spare);
-  CHECK(follow_plan(&original) == 0);
-  ascent_drop_Diver(&original);
-  check_one_stop(&lingerer, 188, 1);
-  ascent_drop_Diver(&lingerer);
-}
-
-static bool is_countdown(ascent_TimeLeftOrTimeLeftRefusal answer, int64_t seconds, int64_t row) {
-  return answer.kind == ascent_TimeLeftOrTimeLeftRefusal_ok && answer.ok.kind == ascent_TimeLeft_countdown &&
-         answer.ok.countdown.seconds == seconds && answer.ok.countdown.compartment == row;
-}
+// ---- Looking ahead ----
 
 static void test_time_left(void) {
   ascent_Diver diver = at_30_metres();
@@ -261,24 +374,6 @@ static void test_time_left(void) {
   ascent_drop_Diver(&diver);
 }
 
-// Half-times from 5 minutes to a day. The slowest row barely clears 3 m on air, so a little more
-// nitrogen in it adds days of stops.
-static ascent_Diver with_sixteen_rows(void) {
-  ascent_Compartment table[16];
-  int64_t half_time = 5 * MINUTE;
-  for (int row = 0; row < 16; row++, half_time = half_time * 1458 / 1000) {
-    table[row] = (ascent_Compartment){
-      .half_time_seconds = half_time,
-      .surface_limit_mbar = 3000 - 131 * row,
-      .limit_mbar_per_metre = 175 - 5 * row,
-    };
-  }
-  return new_diver(table, 16);
-}
-
-// This goes by the processor's time, so that a busy machine doesn't fail it.
-static bool is_live(clock_t began, int questions) { return (clock() - began) / questions < CLOCKS_PER_SEC / 10; }
-
 // At these depths the slowest row sets the time left.
 static void test_time_left_is_quick(void) {
   clock_t began = clock();
@@ -291,16 +386,6 @@ static void test_time_left_is_quick(void) {
     ascent_drop_Diver(&diver);
   }
   CHECK(is_live(began, 10));
-}
-
-static ascent_BreakNeeded break_for(const ascent_Diver *diver, int64_t depth, int64_t descent, int64_t stay) {
-  ascent_BreakNeededOrBreakRefusal answer = ascent_Diver_break_needed(diver, depth, descent, stay);
-  CHECK(answer.kind == ascent_BreakNeededOrBreakRefusal_ok);
-  return answer.ok;
-}
-
-static bool has_no_break(ascent_BreakNeededOrBreakRefusal answer, ascent_BreakRefusal reason) {
-  return answer.kind == ascent_BreakNeededOrBreakRefusal_failed && answer.failed == reason;
 }
 
 static void test_break_needed(void) {
@@ -338,93 +423,21 @@ static void test_break_needed_is_quick(void) {
   ascent_drop_Diver(&diver);
 }
 
-static void test_slate(void) {
-  ascent_Diver diver = at_30_metres();
-  MUST(ascent_Diver_stay(&diver, 1200));
-  ascent_Plan slate = slate_for(&diver);
-  CHECK(slate.stops.size == 1 && slate.seconds_to_surface == 440);
-  ascent_Stop stop = slate.stops.data[0];
-  CHECK(stop.depth_mm == 3000 && stop.seconds == 240 && stop.compartment == 1);
-  ascent_drop_Plan(&slate);
-
-  MUST(ascent_Diver_stay(&diver, 600));
-  MUST(ascent_Diver_ascend_to(&diver, 0));
-  ascent_PlanOrNoSlate answer = ascent_Diver_slate(&diver);
-  CHECK(answer.kind == ascent_PlanOrNoSlate_failed && answer.failed.kind == ascent_NoSlate_no_plan);
-  ascent_NoPlan reason = answer.failed.no_plan;
-  CHECK(reason.kind == ascent_NoPlan_above_ceiling && reason.above_ceiling.depth_mm == 2863);
-  ascent_drop_Diver(&diver);
-}
-
-// The slow row can't clear 3 m on air once it's over its surface limit, and whole minutes take it there.
-static void test_slate_that_would_trap(void) {
-  const ascent_Compartment table[] = {
-    {.half_time_seconds = MINUTE, .surface_limit_mbar = 1100, .limit_mbar_per_metre = 110},
-    {.half_time_seconds = 20 * MINUTE, .surface_limit_mbar = 1020, .limit_mbar_per_metre = 110},
-  };
-
-  ascent_Diver diver = new_diver(table, 2);
-  MUST(ascent_Diver_move_to(&diver, 15000, 30));
-  MUST(ascent_Diver_stay(&diver, 270));
-
-  ascent_PlanOrNoSlate answer = ascent_Diver_slate(&diver);
-  CHECK(answer.kind == ascent_PlanOrNoSlate_failed && answer.failed.kind == ascent_NoSlate_trapped);
-  CHECK(answer.failed.trapped.depth_mm == 3000 && answer.failed.trapped.compartment == 1);
-  CHECK(follow_plan(&diver) == 3 && !ascent_Diver_breach(&diver).is_some);
-  ascent_drop_Diver(&diver);
-}
-
-static void test_ceiling(void) {
-  const ascent_Compartment row = {.half_time_seconds = 300, .surface_limit_mbar = 2600, .limit_mbar_per_metre = 160};
-  ascent_Diver diver = new_diver(&row, 1);
-  MUST(ascent_Diver_move_to(&diver, 60000, 2 * MINUTE));
-  MUST(ascent_Diver_stay(&diver, 150));
-
-  ascent_Ceiling ceiling = ascent_Diver_ceiling(&diver);
-  CHECK(ceiling.depth_mm == 954 && ceiling.compartment.is_some && ceiling.compartment.value == 0);
-  MUST(ascent_Diver_ascend_to(&diver, ceiling.depth_mm));
-  CHECK(!ascent_Diver_breach(&diver).is_some);
-  ascent_drop_Diver(&diver);
-}
-
-// This is the most work: every row fills on the longest climb, and gets nearly to the top of it.
-static void test_ceiling_is_quick(void) {
-  ascent_Compartment table[16];
-  for (int row = 0; row < 16; row++) {
-    table[row] = (ascent_Compartment){
-      .half_time_seconds = 6 * HOUR - row * MINUTE,
-      .surface_limit_mbar = 1000,
-      .limit_mbar_per_metre = 100,
-    };
-  }
-
-  ascent_Diver diver = new_diver(table, 16);
-  MUST(ascent_Diver_move_to(&diver, ascent_max_depth_mm, 1));
-  clock_t began = clock();
-  for (int second = 0; second < MINUTE; second++) {
-    ascent_Ceiling ceiling = ascent_Diver_ceiling(&diver);
-    CHECK(ceiling.compartment.is_some && ceiling.compartment.value == 15);
-    MUST(ascent_Diver_stay(&diver, 1));
-  }
-  CHECK(is_live(began, MINUTE));
-  ascent_drop_Diver(&diver);
-}
-
 int main(void) {
   test_fast_forward();
   test_bad_input_does_not_abort();
+  test_copy();
+  test_ceiling();
+  test_ceiling_is_quick();
   test_live_countdown();
   test_missed_stop();
   test_trap();
+  test_slate();
+  test_slate_that_would_trap();
   test_largest_dive();
-  test_copy();
   test_time_left();
   test_time_left_is_quick();
   test_break_needed();
   test_break_needed_is_quick();
-  test_slate();
-  test_slate_that_would_trap();
-  test_ceiling();
-  test_ceiling_is_quick();
   puts("The C tests passed.");
 }
