@@ -1,7 +1,8 @@
 // Tries the table, the passing of time, the record, copies and bad input.
 
 import ./tests/students {
-  at_wreck, classroom, descended, diver_with, hour, is_over_a_limit, microbars, minute, visit,
+  at_wreck, classroom, day, descended, diver_with, hour, is_over_a_limit, lesson, microbars, minute,
+  visit,
 }
 
 // One step of a generated dive. It may be a stay, and it may be at the surface.
@@ -122,6 +123,13 @@ test "bad input is refused, and changes nothing" {
   expect diver.depth_mm() == max_depth_mm
 }
 
+test "a move with a bad depth and a bad time is refused for its depth" {
+  var diver = diver_with(lesson)
+  expect diver.move_to(300_001, 0) fails :depth
+  expect diver.move_to(-1, -1) fails :depth
+  expect diver.depth_mm() == 0 and microbars(diver, each(0..3)) == 790_000
+}
+
 // The claims on what's refused read these constants, so they'd follow a slip in one.
 test "the ranges and the speed are those that README.md gives" {
   expect max_depth_mm == 300_000 and stop_spacing_mm == 3000 and air_per_mille == 790
@@ -142,6 +150,11 @@ test "a bad table is refused, with its first bad row" {
   expect diver_with([classroom[0], bad, bad]) fails :half_time(1)
 }
 
+test "a table with several faults is refused for the first fault of its first bad row" {
+  expect diver_with([(300, 2600, 160), (0, 999, 99)]) fails :half_time(1)
+  expect diver_with([(300, 999, 99), (0, 2600, 160)]) fails :surface_limit(0)
+}
+
 test "a limit has to be in range, and never below the pressure of the water" {
   expect diver_with([(1, 1000, 100), (86_400, 100_000, 10_000)]) succeeds
   expect diver_with([classroom[0], (60, each(999, 100_001), 100)]) fails :surface_limit(1)
@@ -157,6 +170,17 @@ test "a breach in the middle of a fast-forward is recorded, and outlasts a surfa
   diver.stay(48 * hour)
   expect diver.ceiling().depth_mm == 0
   expect diver.breach() is some(breach) and breach.depth_mm == 0 and breach.ceiling == worst
+}
+
+test "a second, milder breach adds its seconds to the record, and leaves the worst moment" {
+  ceiling = Ceiling { depth_mm: 5527, compartment: 1 }
+  var diver = diver_with(lesson)
+  for (stay, seconds) in [(1500, 903), (900, 1289)] {
+    visit(edit diver, 40_000, stay: stay)
+    diver.ascend_to(0)
+    diver.stay(day)
+    expect diver.breach() == Breach { seconds, depth_mm: 0, ceiling }
+  }
 }
 
 test "the record matches what someone watching every second would write down" (steps: Steps) {

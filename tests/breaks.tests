@@ -3,7 +3,7 @@
 import ../ascent { Diver }
 import ../model/next_dive { BreakNeeded, Wait }
 import ./generated { Oxygen, RowUpTo, ShortRows, ShortVisit, ShortVisits, short_dive }
-import ./students { Row, day, descended, diver_with, looser_lesson }
+import ./students { Row, at_wreck, day, descended, diver_with, follow, lesson, looser_lesson }
 
 fn wait(seconds: Int, compartment: Size?) -> BreakNeeded { :wait(Wait { seconds, compartment }) }
 
@@ -19,6 +19,14 @@ test "a longer second dive needs a longer break, until none is enough" {
   expect diver.break_needed(18_000, 60, 600) == wait(0, none)
   expect diver.break_needed(18_000, 60, 1800) == wait(414, 1)
   expect diver.break_needed(18_000, 60, 3600) == :needs_stops_when_rested(1)
+}
+
+test "a leaner mix for the next dive needs a shorter break" {
+  var diver = at_wreck(lesson, 1500)
+  follow(edit diver, diver.plan().stops)
+  expect diver.break_needed(18_000, 120, 1800) == wait(2601, 2)
+  diver.set_mix(680)
+  expect diver.break_needed(18_000, 120, 1800) == wait(1127, 2)
 }
 
 test "a student who is over a limit gets an answer, and asking adds nothing to the record" {

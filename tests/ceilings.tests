@@ -88,6 +88,15 @@ test "a student on a deep first dive can go up to the ceiling" {
   expect diver.ceiling() == Ceiling { depth_mm: 954, compartment: 0 }
 }
 
+test "a change of mix moves the ceiling at once" {
+  var diver = descended(lesson, 60_000, stay: 150)
+  expect diver.ceiling() == Ceiling { depth_mm: 954, compartment: 0 }
+  for (mix, depth_mm) in [(1000, 4441), (680, 18), (790, 954)] {
+    diver.set_mix(mix)
+    expect diver.ceiling() == Ceiling { depth_mm, compartment: 0 }
+  }
+}
+
 test "a row that fills on the way up can set the ceiling, though another needs more depth now" {
   diver = on_repeat_dive(30_000, stay: 420)
   expect diver.ceiling() == Ceiling { depth_mm: 374, compartment: 2 }

@@ -5,7 +5,8 @@ import ../model/planner { Plan, Stop, Trap }
 import ../model/pressure { Depth }
 import ./generated { LongRows, LongVisits, long_dive }
 import ./students {
-  descended, diver_with, follow, hurt_by_climb, lesson, looser_lesson, next_level, seconds_of_stops,
+  at_wreck, descended, diver_with, follow, hurt_by_climb, lesson, looser_lesson, next_level,
+  seconds_of_stops,
 }
 
 // Each stop is a depth, its seconds and its row.
@@ -42,6 +43,17 @@ test "each stop is rounded up, even where the longer ones before it would let it
 test "a leaner mix has a shorter slate" {
   diver = descended(looser_lesson, 45_000, 150, stay: 1500, mix: 680)
   expect diver.slate() == trip([(6000, 300, 1), (3000, 600, 1)], 1200)
+}
+
+test "the plan and the slate use a mix that's set on the way up" {
+  var diver = at_wreck(lesson, 1500)
+  diver.ascend_to(21_000)
+  diver.set_mix(500)
+  expect diver.plan() == trip([(6000, 325, 1), (3000, 449, 1)], 914)
+  expect diver.slate() == trip([(6000, 360, 1), (3000, 480, 1)], 980)
+
+  follow(edit diver, diver.slate().stops)
+  expect diver.breach() is none
 }
 
 test "a stop at the present depth starts now" {

@@ -4,7 +4,7 @@ import ../ascent { Ceiling, Diver, NoPlan }
 import ../model/planner { Stop, Trap }
 import ../model/time_left { Countdown, TimeLeft }
 import ./generated { ShortRows, ShortVisits, short_dive }
-import ./students { day, descended, diver_with, looser_lesson, seconds_of_stops }
+import ./students { day, descended, diver_with, lesson, looser_lesson, seconds_of_stops, visit }
 
 fn countdown(seconds: Int, compartment: Size) -> TimeLeft {
   :countdown(Countdown { seconds, compartment })
@@ -20,6 +20,17 @@ test "the time left at 30 metres depends on the allowance, and counts down" {
 
 test "a leaner mix leaves more time" {
   expect descended(looser_lesson, 30_000, 90, mix: 680).time_left(0) == countdown(1495, 1)
+}
+
+test "a repeat dive has less time left than the first had" {
+  var diver = descended(lesson, 18_000)
+  expect diver.time_left(0) == countdown(2732, 1)
+
+  diver.stay(2732)
+  diver.ascend_to(0)
+  diver.stay(3600)
+  visit(edit diver, 18_000)
+  expect diver.time_left(0) == countdown(2561, 1)
 }
 
 test "a shallow dive is limited by the slowest row, or not at all" {
