@@ -640,7 +640,7 @@ export fn Diver.ceiling(self) -> Ceiling {
     deepest(@tissues, held => climb.ceiling(held, @depth, @mix))
   } else {
     // No climb could set a ceiling below the student, and the record asks at every such second.
-    deepest(@tissues, held => held.ceiling())
+    deepest(@tissues, held => held.shallowest_tolerated())
   }
 }
 

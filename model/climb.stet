@@ -128,7 +128,7 @@ pub fn ceiling(held: Tissue, from: Depth, mix: Mix) -> Depth {
   claim every to: Depth { (to >= result) == allows(held, from, to, mix) }
   claim terminates
 
-  top = shallowest_safe(held, from, held.ceiling(), mix)
+  top = shallowest_safe(held, from, held.shallowest_tolerated(), mix)
   prove every to: Depth { (to >= top) == allows(held, from, to, mix) } by {
     if to >= top {
       shorter_is_no_worse(held, from, to, top, mix)

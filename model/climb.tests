@@ -11,7 +11,7 @@ test one_second_up {
 test "gas that's absorbed on the way can make a climb unsafe" {
   // It could be at the surface as it is, but takes in nitrogen all the way up from 60 metres.
   fresh = Tissue.new(300, Limit { at_surface: 1500, slope: 100 })
-  expect fresh.ceiling() == 0
+  expect fresh.shallowest_tolerated() == 0
   expect not is_safe(fresh, 60_000, 0, pressure.air)
   expect is_safe(fresh, 60_000, 15_000, pressure.air) and is_safe(fresh, 60_000, 0, 100)
 }

@@ -21,7 +21,7 @@ pub fn Limit.at(self, depth: Depth) -> Int {
 }
 
 // The shallowest depth at which this much nitrogen is allowed.
-pub fn Limit.ceiling(self, nitrogen: Nitrogen) -> Depth {
+pub fn Limit.shallowest_for(self, nitrogen: Nitrogen) -> Depth {
   claim every depth: Depth { (depth >= result) == (nitrogen <= @at(depth)) }
 
   excess = nitrogen - @at(0)

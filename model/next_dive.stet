@@ -72,10 +72,10 @@ pub spec fn Wait.is_right(self, dive: NextDive, tissues: [Tissue]) -> Bool {
 pub spec fn BreakNeeded.is_right(self, dive: NextDive, tissues: [Tissue]) -> Bool {
   match self {
     :wait(needed) => needed.is_right(dive, tissues)
-      and every held in tissues { dive.allows(held.settled_on(rested)) }
+      and every held in tissues { dive.allows(held.with_nitrogen(rested)) }
     :needs_stops_when_rested(row) => row < tissues.size
-      and not dive.allows(tissues[row].settled_on(rested))
-      and every earlier in 0..row { dive.allows(tissues[earlier].settled_on(rested)) }
+      and not dive.allows(tissues[row].with_nitrogen(rested))
+      and every earlier in 0..row { dive.allows(tissues[earlier].with_nitrogen(rested)) }
   }
 }
 
@@ -83,7 +83,7 @@ pub fn NextDive.break_needed(self, tissues: [Tissue]) -> BreakNeeded {
   claim result.is_right(self, tissues)
   claim terminates
 
-  if tissues.find_where(held => not @suits(held.settled_on(rested))) is some(row) {
+  if tissues.find_where(held => not @is_allowed_for(held.with_nitrogen(rested))) is some(row) {
     return :needs_stops_when_rested(row)
   }
 
@@ -99,13 +99,13 @@ pub fn NextDive.break_needed(self, tissues: [Tissue]) -> BreakNeeded {
   :wait(longest)
 }
 
-// The break that one row needs, for a dive that suits it when it's rested.
+// The break that one row needs, for a dive that allows it when it's rested.
 fn NextDive.break_for(self, start: Tissue) -> Int {
-  proved require @allows(start.settled_on(rested))
+  proved require @allows(start.with_nitrogen(rested))
   claim @takes(start, result)
   claim terminates
 
-  if @suits(start) {
+  if @is_allowed_for(start) {
     proof first_is_for_good(self, start, 0)
     return 0
   }
@@ -117,44 +117,45 @@ fn NextDive.break_for(self, start: Tissue) -> Int {
     invariant seconds == 0 or not @allows(start.after_stay(rested, seconds - 1))
     decreases held.nitrogen
 
-    proof less_is_allowed(self, held, start.settled_on(most + 1))
+    proof less_is_allowed(self, held, start.with_nitrogen(most + 1))
     held = held.after_second(rested)
     seconds += 1
   }
 
-  proof less_is_allowed(self, start.settled_on(most), held)
+  proof less_is_allowed(self, start.with_nitrogen(most), held)
   seconds
 }
 
 // The most that a row may hold as the dive begins, when it holds too much now.
 fn NextDive.most_nitrogen(self, held: Tissue) -> Nitrogen {
-  proved require @allows(held.settled_on(rested)) and not @allows(held)
+  proved require @allows(held.with_nitrogen(rested)) and not @allows(held)
 
   claim rested <= result < held.nitrogen
-  claim @allows(held.settled_on(result)) and not @allows(held.settled_on(result + 1))
+  claim @allows(held.with_nitrogen(result)) and not @allows(held.with_nitrogen(result + 1))
   claim terminates
 
   prove held.nitrogen > rested by {
-    if held.nitrogen <= rested { less_is_allowed(self, held.settled_on(rested), held) }
+    if held.nitrogen <= rested { less_is_allowed(self, held.with_nitrogen(rested), held) }
   }
 
   // For most rows that are over a limit, it's enough to get back to it. That saves a search.
   capped: Nitrogen = min(held.nitrogen, held.limit.at(0))
-  if @suits(held.settled_on(capped)) { return capped }
+  if @is_allowed_for(held.with_nitrogen(capped)) { return capped }
 
   var allowed: Nitrogen = rested, too_much: Nitrogen = capped
   while too_much - allowed > 1 {
     // The answer is always between the two.
-    invariant @allows(held.settled_on(allowed)) and not @allows(held.settled_on(too_much))
+    invariant @allows(held.with_nitrogen(allowed)) and not @allows(held.with_nitrogen(too_much))
 
     middle = (allowed + too_much) / 2
-    if @suits(held.settled_on(middle)) { allowed = middle } else { too_much = middle }
+    if @is_allowed_for(held.with_nitrogen(middle)) { allowed = middle } else { too_much = middle }
   }
 
   allowed
 }
 
-fn NextDive.suits(self, start: Tissue) -> Bool {
+// Works out NextDive.allows, without trying a climb at every second of the stay.
+fn NextDive.is_allowed_for(self, start: Tissue) -> Bool {
   claim result == @allows(start)
 
   proof ends_decide(self, start)
@@ -219,17 +220,17 @@ proof fn stays_allowed(dive: NextDive, start: Tissue, earlier: Int, later: Int) 
   spec first = start.after_stay(rested, earlier)
   spec second = start.after_stay(rested, later)
 
-  require 0 <= earlier <= later, dive.allows(start.settled_on(rested))
+  require 0 <= earlier <= later, dive.allows(start.with_nitrogen(rested))
 
   claim if dive.allows(first) { dive.allows(second) }
 
   tissue.stay_goes_one_way(start, rested, earlier, later)
-  fuller = if start.nitrogen <= rested { start.settled_on(rested) } else { first }
+  fuller = if start.nitrogen <= rested { start.with_nitrogen(rested) } else { first }
   less_is_allowed(dive, fuller, second)
 }
 
 proof fn first_is_for_good(dive: NextDive, start: Tissue, seconds: Int) {
-  require seconds >= 0, dive.allows(start.settled_on(rested))
+  require seconds >= 0, dive.allows(start.with_nitrogen(rested))
   require dive.allows(start.after_stay(rested, seconds))
   require seconds == 0 or not dive.allows(start.after_stay(rested, seconds - 1))
 

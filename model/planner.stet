@@ -102,7 +102,7 @@ pub spec fn are_needed(start: [Tissue], from: Depth, stops: [Stop], mix: Mix) ->
 }
 
 // Whether a limit allows, at the surface, what this mix gives at the last stop.
-pub spec fn suits(limit: Limit, mix: Mix) -> Bool {
+pub spec fn rules_out_traps(limit: Limit, mix: Mix) -> Bool {
   pressure.inhaled(stop_spacing, stop_spacing, mix) <= limit.at(0)
 }
 
@@ -144,7 +144,7 @@ pub fn plan(start: [Tissue], from: Depth, mix: Mix) -> Plan fails Trap {
   }
 
   claim if fails trap { quickest.ends_in(student, trap) }
-  claim if every held in start { suits(held.limit, mix) } { succeeds }
+  claim if every held in start { rules_out_traps(held.limit, mix) } { succeeds }
   claim terminates
 
   var tissues = copy start, depth = from
@@ -257,7 +257,7 @@ fn wait_until_safe(edit tissues: List<Tissue>, depth: Depth, level: Depth, mix: 
 
   proved require depth > 0 and level == level_above(depth)
 
-  claim if every held in old tissues { suits(held.limit, mix) } { succeeds }
+  claim if every held in old tissues { rules_out_traps(held.limit, mix) } { succeeds }
   claim terminates
   claim tissues.size == old tissues.size
   claim if succeeds {
@@ -288,7 +288,7 @@ fn wait_until_safe(edit tissues: List<Tissue>, depth: Depth, level: Depth, mix: 
   loop {
     invariant every row, held in old tissues { tissues[row] == held.after_stay(inhaled, seconds) }
     invariant not climb.keeps_limit(tissues[compartment], depth, level, mix)
-    invariant climb.keeps_limit(tissues[compartment].settled_on(inhaled), depth, level, mix)
+    invariant climb.keeps_limit(tissues[compartment].with_nitrogen(inhaled), depth, level, mix)
     invariant quickest.reaches(student, Snapshot { tissues, depth, mix }, seconds)
     decreases tissues.sum(held => (held.nitrogen - inhaled).abs())
 
@@ -322,16 +322,16 @@ internal fn row_to_wait_for(tissues: [Tissue], depth: Depth, level: Depth, mix: 
 
   proved require depth > 0 and level == level_above(depth)
 
-  claim if every held in tissues { suits(held.limit, mix) } { succeeds }
+  claim if every held in tissues { rules_out_traps(held.limit, mix) } { succeeds }
   claim if fails trap { quickest.ends_in(student, trap) }
 
   row = try tissues.find_where(held => not climb.is_safe(held, depth, level, mix))
 
   // Waiting only takes a tissue toward what it breathes, so that's the best that it can do.
-  settled = tissues[row].settled_on(pressure.inhaled(depth, depth, mix))
+  settled = tissues[row].with_nitrogen(pressure.inhaled(depth, depth, mix))
   if not climb.is_safe(settled, depth, level, mix) {
-    prove not suits(settled.limit, mix) by {
-      if suits(settled.limit, mix) { climb.is_safe_when_lean(settled, depth, level, mix) }
+    prove not rules_out_traps(settled.limit, mix) by {
+      if rules_out_traps(settled.limit, mix) { climb.is_safe_when_lean(settled, depth, level, mix) }
     }
 
     proof quickest.stuck_is_for_good(student, Trap { depth_mm: depth, compartment: row }, 0)

@@ -65,7 +65,7 @@ pub spec fn is_held_from(student: Snapshot, trap: Trap, from: Seconds) -> Bool {
 pub spec fn is_stuck(student: Snapshot, trap: Trap) -> Bool {
   inhaled = pressure.inhaled(student.depth, student.depth, student.mix)
   is_held(student, trap)
-    and not is_ready(student, student.tissues[trap.compartment].settled_on(inhaled))
+    and not is_ready(student, student.tissues[trap.compartment].with_nitrogen(inhaled))
 }
 
 // Waiting never takes such a row below both what it has and what it breathes, so it never gets
@@ -82,7 +82,7 @@ proof fn stays_stuck(student: Snapshot, trap: Trap, at: Int, later: Int) {
     inhaled = pressure.inhaled(before.depth, before.depth, before.mix)
     climb.less_is_no_worse(
       held.after_second(inhaled),
-      held.settled_on(min(held.nitrogen, inhaled)),
+      held.with_nitrogen(min(held.nitrogen, inhaled)),
       before.depth,
       planner.level_above(before.depth),
       before.mix,

@@ -81,11 +81,11 @@ pub fn from_plan(planned: [Stop], start: [Tissue], from: Depth, mix: Mix) -> Pla
     result.seconds_to_surface == from.ceil_div(climb.speed) + result.stops.sum(stop => stop.seconds)
   }
 
-  claim if every held in start { planner.suits(held.limit, mix) } { succeeds }
+  claim if every held in start { planner.rules_out_traps(held.limit, mix) } { succeeds }
   claim terminates
 
   rounded = rounded_up(planned)
-  spec is_safe = every held in start { planner.keeps_limit(held, from, rounded, 0, mix) }
+  spec is_rounding_enough = every held in start { planner.keeps_limit(held, from, rounded, 0, mix) }
   prove every other: List<Stop> {
     if are_rounded_up(other, planned) { other == rounded }
   }
@@ -110,7 +110,7 @@ pub fn from_plan(planned: [Stop], start: [Tissue], from: Depth, mix: Mix) -> Pla
     invariant made == planned.size or planned[made].depth_mm <= depth
 
     // If just rounding up is safe, nothing has been added.
-    invariant if is_safe { stops == rounded[..made] }
+    invariant if is_rounding_enough { stops == rounded[..made] }
     decreases depth
 
     var least: Stop? = none
@@ -121,11 +121,11 @@ pub fn from_plan(planned: [Stop], start: [Tissue], from: Depth, mix: Mix) -> Pla
 
     level = planner.level_above(depth)
     prove every row, held in start {
-      if is_safe {
+      if is_rounding_enough {
         climb.keeps_limit(after_stop(tissues[row], least, depth, mix), depth, level, mix)
       }
     } by {
-      if is_safe { is_ready_on_the_way(held, from, rounded, made, depth, mix) }
+      if is_rounding_enough { is_ready_on_the_way(held, from, rounded, made, depth, mix) }
     }
 
     if wait_until_safe(edit tissues, least, depth, level, mix) is some(stop) {
@@ -203,7 +203,7 @@ fn wait_until_safe(
     stop.depth_mm == depth and stop.seconds > 0 and stop.seconds % minute == 0
   }
 
-  claim if every held in start { planner.suits(held.limit, mix) } { succeeds }
+  claim if every held in start { planner.rules_out_traps(held.limit, mix) } { succeeds }
   claim terminates
   claim tissues.size == start.size
   claim if succeeds {

@@ -34,11 +34,12 @@ pub spec fn Tissue.is_same_compartment(self, other: Tissue) -> Bool {
 
 pub fn Tissue.tolerates(self, depth: Depth) -> Bool { @nitrogen <= @limit.at(depth) }
 
-// The shallowest depth for the nitrogen that's held now. climb.ceiling counts the way there too.
-pub fn Tissue.ceiling(self) -> Depth {
+// The shallowest depth for the nitrogen that's held now. It may not be safe to go up to, since the
+// climb can add more. climb.ceiling counts that too.
+pub fn Tissue.shallowest_tolerated(self) -> Depth {
   claim every depth: Depth { (depth >= result) == @tolerates(depth) }
 
-  @limit.ceiling(@nitrogen)
+  @limit.shallowest_for(@nitrogen)
 }
 
 pub fn Tissue.after_second(self, inhaled: Nitrogen) -> Tissue {
@@ -54,8 +55,8 @@ pub fn Tissue.after_second(self, inhaled: Nitrogen) -> Tissue {
   }
 }
 
-// What a long enough stay ends with.
-pub fn Tissue.settled_on(self, inhaled: Nitrogen) -> Tissue { Tissue { ..self, nitrogen: inhaled } }
+// The same compartment, holding any other amount. A long enough stay ends with what's inhaled.
+pub fn Tissue.with_nitrogen(self, nitrogen: Nitrogen) -> Tissue { Tissue { ..self, nitrogen } }
 
 pub spec fn Tissue.after_stay(self, inhaled: Nitrogen, seconds: Int) -> Tissue {
   claim result.is_same_compartment(self)

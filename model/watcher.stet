@@ -40,12 +40,13 @@ pub spec fn Watcher.after_climb(self, to: Depth) -> Watcher {
   @after_second(climb.one_second_up(@student.depth, to)).after_climb(to)
 }
 
-// The deepest of the tissues' ceilings, and the first row that has it.
+// The ceiling of a student who is over a limit, which counts only the nitrogen held now, and the
+// first row that sets it.
 pub spec fn sighting(tissues: [Tissue], depth: Depth) -> Sighting {
   last = tissues.last() else return Sighting { depth, ceiling: 0, row: none }
   earlier = sighting(tissues[..tissues.size - 1], depth)
-  if last.ceiling() <= earlier.ceiling { return earlier }
-  Sighting { depth, ceiling: last.ceiling(), row: tissues.size - 1 }
+  if last.shallowest_tolerated() <= earlier.ceiling { return earlier }
+  Sighting { depth, ceiling: last.shallowest_tolerated(), row: tissues.size - 1 }
 }
 
 // Once a second's wait changes nothing, nor does any longer one.
