@@ -639,7 +639,9 @@ export fn Diver.ceiling(self) -> Ceiling {
   if @is_within_limits() {
     deepest(@tissues, held => climb.ceiling(held, @depth, @mix))
   } else {
-    // No climb could set a ceiling below the student, and the record asks at every such second.
+    // This branch is only for speed, since the record asks at every second over a limit. The one
+    // above would give the same answer: the ceiling is deeper than the student, so there's no climb
+    // to it. But it would first try climbs for all of the rows that are within their limits.
     deepest(@tissues, held => held.shallowest_tolerated())
   }
 }

@@ -31,9 +31,13 @@ pub type TimeLeft =
   // The present plan exceeds the allowance. The number is the row of its shallowest stop.
   | already_over(Size)
 
+// The most items that a list can have in running code. A Snapshot's list has no such bound, so a
+// claim has to state it before passing the list to planner.plan. It excludes no real table.
+const max_list_size = 1 << 48
+
 // Whether planning names this row, for its shallowest stop or for its trap.
 pub spec fn blames(student: Snapshot, row: Int) -> Bool {
-  student.tissues.size <= 1 << 48
+  student.tissues.size <= max_list_size
     and ((planner.plan(student.tissues, student.depth, student.mix) returns plan
         and plan.stops.last()?.compartment == row)
       or (planner.plan(student.tissues, student.depth, student.mix) fails trap

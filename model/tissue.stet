@@ -8,8 +8,11 @@ pub const max_half_time = 24 * 60 * 60
 // In seconds.
 pub type HalfTime = Int where 1 <= it <= max_half_time
 
-// The share of the gap between a tissue and the lungs that closes in one second, out of `whole`.
-const whole = 1 << 48
+// A rate is a fraction of `whole`. That's a power of two, so that dividing by it is just a shift.
+const rate_bits = 48
+const whole = 1 << rate_bits
+
+// The share of the gap between a tissue and the lungs that closes in one second.
 type Rate = Int where 1 <= it <= whole
 
 pub type Tissue { rate: Rate, pub readonly limit: Limit, pub readonly nitrogen: Nitrogen }
@@ -176,5 +179,5 @@ fn exchanged(gap: Nitrogen, rate: Rate) -> Nitrogen {
   claim min(gap, 1) <= result <= gap
   claim (result - 1) * whole < gap * rate <= result * whole
 
-  Int((i128(gap) * rate + (whole - 1)) >> 48)
+  Int((i128(gap) * rate + (whole - 1)) >> rate_bits)
 }
