@@ -10,9 +10,10 @@ import ./model/climb
 import ./model/fitting
 import ./model/limit { Limit, Slope, SurfaceLimit }
 import ./model/next_dive { BreakNeeded, NextDive, StaySeconds }
-import ./model/planner { Plan, Stop, Trap }
+import ./model/planner
 import ./model/pressure { Depth, Mix, Move, MoveSeconds }
 import ./model/quickest
+import ./model/route { Plan, Stop, Trap }
 import ./model/slate
 import ./model/snapshot { Snapshot }
 import ./model/time_left { Allowance, TimeLeft }
@@ -37,7 +38,7 @@ export const max_next_stay_seconds = next_dive.max_stay_seconds
 export const ascent_mm_per_second = climb.speed
 
 // The distance between the levels at which a plan may stop.
-export const stop_spacing_mm = planner.stop_spacing
+export const stop_spacing_mm = route.stop_spacing
 
 // The nitrogen in air, in parts per thousand.
 export const air_per_mille: Int = pressure.air
@@ -416,16 +417,12 @@ export fn Diver.depth_mm(self) -> Int { @depth }
 export fn Diver.plan(self) -> Plan fails NoPlan {
   claim if succeeds {
     @is_within_limits()
-      and every held in @tissues { planner.keeps_limit(held, @depth, result.stops, 0, @mix) }
+      and every held in @tissues { route.keeps_limit(held, @depth, result.stops, 0, @mix) }
   }
 
   claim if succeeds {
-    every stop in result.stops {
-      stop.seconds > 0 and (stop.depth_mm % 3000 == 0 or stop.depth_mm == @depth)
-    }
+    route.are_in_order(result.stops, @depth) and every stop in result.stops { stop.seconds > 0 }
   }
-
-  claim if succeeds { planner.are_in_order(result.stops, @depth) }
 
   // Each stop names a row of the table, and with a second less that row wouldn't be ready to go on.
   claim if succeeds { planner.are_needed(@tissues, @depth, result.stops, @mix) }
@@ -471,11 +468,11 @@ export fn Diver.plan(self) -> Plan fails NoPlan {
 export fn Diver.slate(self) -> Plan fails NoSlate {
   claim if succeeds {
     @is_within_limits()
-      and every held in @tissues { planner.keeps_limit(held, @depth, result.stops, 0, @mix) }
+      and every held in @tissues { route.keeps_limit(held, @depth, result.stops, 0, @mix) }
   }
 
   claim if succeeds {
-    planner.are_in_order(result.stops, @depth)
+    route.are_in_order(result.stops, @depth)
       and every stop in result.stops { stop.seconds > 0 and stop.seconds % 60 == 0 }
   }
 
@@ -494,7 +491,7 @@ export fn Diver.slate(self) -> Plan fails NoSlate {
   claim every rounded: List<Stop> {
     if @plan() succeeds
         and slate.are_rounded_up(rounded, @plan().stops)
-        and every held in @tissues { planner.keeps_limit(held, @depth, rounded, 0, @mix) } {
+        and every held in @tissues { route.keeps_limit(held, @depth, rounded, 0, @mix) } {
       succeeds and result.stops == rounded
     }
   }

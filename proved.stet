@@ -5,9 +5,9 @@ import ./ascent { Diver }
 import ./model/climb
 import ./model/fitting
 import ./model/next_dive { NextDive }
-import ./model/planner { Plan }
 import ./model/pressure { Depth, Move, MoveSeconds }
 import ./model/quickest
+import ./model/route { Plan }
 import ./model/snapshot
 import ./model/time_left { Allowance }
 import ./model/tissue
@@ -33,18 +33,18 @@ pub fn following_the_stops_is_safe(start: Diver, is_slate: Bool, is_animated: Bo
   for at, stop in plan.stops {
     invariant diver.is_within_limits() and diver.breach() == start.breach()
     invariant diver.depth <= start.depth and diver.mix == start.mix and diver.has_same_table(start)
-    invariant diver.depth == planner.depth_after(start.depth, plan.stops[..at])
+    invariant diver.depth == route.depth_after(start.depth, plan.stops[..at])
     invariant every row, held in start.tissues {
-      diver.tissues[row] == planner.after_stops(held, start.depth, plan.stops[..at], start.mix)
+      diver.tissues[row] == route.after_stops(held, start.depth, plan.stops[..at], start.mix)
     }
 
     prove every held in start.tissues {
-      planner.keeps_limit(held, start.depth, plan.stops[..at], stop.depth_mm, start.mix)
+      route.keeps_limit(held, start.depth, plan.stops[..at], stop.depth_mm, start.mix)
     } by {
-      planner.keeps_limit_up_to(held, start.depth, plan.stops, 0, start.mix, at)
+      route.keeps_limit_up_to(held, start.depth, plan.stops, 0, start.mix, at)
     }
 
-    prove planner.keeps_limit(
+    prove route.keeps_limit(
       start.tissues[0],
       start.depth,
       plan.stops[..at],
@@ -115,15 +115,15 @@ pub fn any_pace_is_safe(start: Diver, is_slate: Bool, wishes: Map<(Int, Int), In
   for at, stop in plan.stops {
     invariant diver.is_within_limits() and diver.breach() == start.breach()
     invariant carries_more(guide, diver) and guide.is_within_limits()
-    invariant guide.depth == planner.depth_after(start.depth, plan.stops[..at])
+    invariant guide.depth == route.depth_after(start.depth, plan.stops[..at])
     invariant every row, held in start.tissues {
-      guide.tissues[row] == planner.after_stops(held, start.depth, plan.stops[..at], start.mix)
+      guide.tissues[row] == route.after_stops(held, start.depth, plan.stops[..at], start.mix)
     }
 
     prove every held in start.tissues {
-      planner.keeps_limit(held, start.depth, plan.stops[..at], stop.depth_mm, start.mix)
+      route.keeps_limit(held, start.depth, plan.stops[..at], stop.depth_mm, start.mix)
     } by {
-      planner.keeps_limit_up_to(held, start.depth, plan.stops, 0, start.mix, at)
+      route.keeps_limit_up_to(held, start.depth, plan.stops, 0, start.mix, at)
     }
 
     climb_at_own_pace(edit diver, edit guide, stop.depth_mm, wishes)
@@ -271,7 +271,7 @@ pub fn slate_takes_the_time_shown(start: Diver) -> Bool {
   slate = start.slate() catch _ { return true }
   var diver = copy start, elapsed = 0
   for at, stop in slate.stops {
-    invariant diver.depth == planner.depth_after(start.depth, slate.stops[..at])
+    invariant diver.depth == route.depth_after(start.depth, slate.stops[..at])
     invariant elapsed + diver.depth.ceil_div(150)
       == start.depth.ceil_div(150) + slate.stops[..at].sum(made => made.seconds)
 

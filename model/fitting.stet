@@ -2,9 +2,9 @@
 // it is built.
 
 import ./climb
-import ./planner { Trap }
 import ./pressure
 import ./quickest { Seconds }
+import ./route { Trap }
 import ./snapshot { Snapshot }
 import ./tissue
 
@@ -54,7 +54,7 @@ pub proof fn direct_climb_fits(student: Snapshot) {
 
   if student.depth > 0 {
     prove every held in student.tissues { quickest.is_ready(student, held) } by {
-      climb.splits(held, student.depth, planner.level_above(student.depth), 0, student.mix)
+      climb.splits(held, student.depth, route.level_above(student.depth), 0, student.mix)
     }
 
     direct_climb_fits(quickest.after_second(student))
@@ -78,7 +78,7 @@ proof fn keeps_ahead(less: Snapshot, more: Snapshot) {
 
   if less.depth > 0 {
     if less.depth == more.depth and not quickest.has_to_wait(more) {
-      level = planner.level_above(less.depth)
+      level = route.level_above(less.depth)
       prove every row, held in less.tissues { quickest.is_ready(less, held) } by {
         climb.less_is_no_worse(more.tissues[row], held, less.depth, level, less.mix)
       }

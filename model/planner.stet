@@ -2,137 +2,36 @@
 // that will later play it.
 
 import ./climb
-import ./limit { Limit }
 import ./pressure { Depth, Mix }
 import ./quickest
+import ./route { Plan, Stop, Trap }
 import ./snapshot { Snapshot }
 import ./tissue { Tissue }
-
-// In millimetres. It has to be a multiple of climb.speed.
-pub const stop_spacing = 3000
-
-pub data Stop {
-  // A multiple of stop_spacing_mm, or else the student's present depth.
-  depth_mm: Depth,
-  // How long to stay, after arriving. In a plan, it's the least that makes the climb to the next
-  // level safe, with a second to spare. On a slate, it's a multiple of 60.
-  seconds: Int,
-  // The row that's the last to be ready for that climb, or the first of several. On a slate it's
-  // the plan's row, unless another minute had to be added.
-  compartment: Size,
-}
-
-pub data Plan {
-  // Deepest first. If there are none, the student can go straight up.
-  stops: List<Stop>,
-  // The whole trip to the surface, with its climbs and its stops.
-  seconds_to_surface: Int,
-}
-
-// A stop from which the climb to the next level is never safe on this mix, however long the wait.
-pub data Trap {
-  depth_mm: Depth,
-  // A row that would never be ready for that climb.
-  compartment: Size,
-}
-
-// Where a student is after following some stops.
-pub spec fn depth_after(from: Depth, stops: [Stop]) -> Depth {
-  if stops.last() is some(stop) { stop.depth_mm } else { from }
-}
-
-// A tissue at the end of the last of some stops.
-pub spec fn after_stops(held: Tissue, from: Depth, stops: [Stop], mix: Mix) -> Tissue {
-  stop = stops.last() else return held
-  earlier = stops[..stops.size - 1]
-  left = after_stops(held, from, earlier, mix)
-  arrived = climb.after(left, depth_after(from, earlier), stop.depth_mm, mix)
-  arrived.after_stay(pressure.inhaled(stop.depth_mm, stop.depth_mm, mix), stop.seconds)
-}
-
-// Whether following some stops and then climbing to `to` only ever goes up, and keeps a tissue
-// within its limit through every climb. Waiting can't take it over (Diver.stay).
-pub spec fn keeps_limit(held: Tissue, from: Depth, stops: [Stop], to: Depth, mix: Mix) -> Bool {
-  decreases stops.size
-
-  depth = depth_after(from, stops)
-  if to > depth or not climb.keeps_limit(after_stops(held, from, stops, mix), depth, to, mix) {
-    return false
-  }
-
-  stops.is_empty() or keeps_limit(held, from, stops[..stops.size - 1], depth, mix)
-}
-
-// If a whole route keeps a tissue's limit, so does the part that leads to any one stop.
-pub proof fn keeps_limit_up_to(
-  held: Tissue,
-  from: Depth,
-  stops: [Stop],
-  to: Depth,
-  mix: Mix,
-  at: Int,
-) {
-  require keeps_limit(held, from, stops, to, mix), 0 <= at < stops.size
-  decreases stops.size
-  claim keeps_limit(held, from, stops[..at], stops[at].depth_mm, mix)
-
-  last = stops.size - 1
-  if at < last {
-    keeps_limit_up_to(held, from, stops[..last], stops[last].depth_mm, mix, at)
-  }
-}
-
-// Whether a tissue that arrives at a stop still couldn't leave it a second before its end.
-pub spec fn needs_all_of(arrived: Tissue, stop: Stop, mix: Mix) -> Bool {
-  depth = stop.depth_mm
-  nearly_done = arrived.after_stay(pressure.inhaled(depth, depth, mix), stop.seconds - 1)
-  not climb.keeps_limit(nearly_done, depth, level_above(depth), mix)
-}
 
 // Whether each stop names a row of the table that needs all of it.
 pub spec fn are_needed(start: [Tissue], from: Depth, stops: [Stop], mix: Mix) -> Bool {
   decreases stops.size
 
-  stop = stops.last() else return true
-  held = start.get(stop.compartment) else return false
-  earlier = stops[..stops.size - 1]
-  left = after_stops(held, from, earlier, mix)
-  arrived = climb.after(left, depth_after(from, earlier), stop.depth_mm, mix)
-  needs_all_of(arrived, stop, mix) and are_needed(start, from, earlier, mix)
-}
-
-// Whether a limit allows, at the surface, what this mix gives at the last stop.
-pub spec fn rules_out_traps(limit: Limit, mix: Mix) -> Bool {
-  pressure.inhaled(stop_spacing, stop_spacing, mix) <= limit.at(0)
+  if stops.is_empty() { return true }
+  route.needs_last(1, start, from, stops, mix)
+    and are_needed(start, from, stops[..stops.size - 1], mix)
 }
 
 pub spec fn begins_with_wait(stops: [Stop], from: Depth) -> Bool {
   stops.first() is some(stop) and stop.depth_mm == from
 }
 
-// Whether the stops are under water and go strictly up, each at a level or at the present depth.
-pub spec fn are_in_order(stops: [Stop], from: Depth) -> Bool {
-  every at, stop in stops {
-    0 < stop.depth_mm <= from
-      and (stop.depth_mm % stop_spacing == 0 or stop.depth_mm == from)
-      and (at == 0 or stop.depth_mm < stops[at - 1].depth_mm)
-  }
-}
-
 pub fn plan(start: [Tissue], from: Depth, mix: Mix) -> Plan fails Trap {
   spec student = Snapshot { tissues: start, depth: from, mix }
 
   claim if succeeds {
-    every held in start { keeps_limit(held, from, result.stops, 0, mix) }
+    every held in start { route.keeps_limit(held, from, result.stops, 0, mix) }
   }
 
   claim if succeeds {
-    every stop in result.stops {
-      stop.seconds > 0 and (stop.depth_mm % stop_spacing == 0 or stop.depth_mm == from)
-    }
+    route.are_in_order(result.stops, from) and every stop in result.stops { stop.seconds > 0 }
   }
 
-  claim if succeeds { are_in_order(result.stops, from) }
   claim if succeeds { are_needed(start, from, result.stops, mix) }
   claim if succeeds {
     result.seconds_to_surface == from.ceil_div(climb.speed) + result.stops.sum(stop => stop.seconds)
@@ -144,7 +43,7 @@ pub fn plan(start: [Tissue], from: Depth, mix: Mix) -> Plan fails Trap {
   }
 
   claim if fails trap { quickest.ends_in(student, trap) }
-  claim if every held in start { rules_out_traps(held.limit, mix) } { succeeds }
+  claim if every held in start { route.rules_out_traps(held.limit, mix) } { succeeds }
   claim terminates
 
   var tissues = copy start, depth = from
@@ -152,16 +51,16 @@ pub fn plan(start: [Tissue], from: Depth, mix: Mix) -> Plan fails Trap {
   while depth > 0 {
     // The stops so far, and then a climb to here, are safe and lead to the rehearsed tissues.
     invariant tissues.size == start.size and every row, held in start {
-      keeps_limit(held, from, stops, depth, mix)
-        and tissues[row]
-          == climb.after(after_stops(held, from, stops, mix), depth_after(from, stops), depth, mix)
+      route.keeps_limit(held, from, stops, depth, mix)
+        and tissues[row] == route.on_arrival(held, from, stops, depth, mix)
     }
 
     invariant every row, held in start { tissues[row].limit == held.limit }
 
     // Only the first stop can be between two levels.
-    invariant depth % stop_spacing == 0 or depth == from
-    invariant are_in_order(stops, from) and (stops.is_empty() or depth < depth_after(from, stops))
+    invariant depth % route.stop_spacing == 0 or depth == from
+    invariant route.are_in_order(stops, from)
+      and (stops.is_empty() or depth < route.depth_after(from, stops))
 
     // The total already counts the climbs that are still to come.
     invariant quickest.reaches(
@@ -187,7 +86,7 @@ pub fn plan(start: [Tissue], from: Depth, mix: Mix) -> Plan fails Trap {
       quickest.ends_the_same(student, arrived_at, trap)
     }
 
-    level = level_above(depth)
+    level = route.level_above(depth)
     if wait_until_safe(edit tissues, depth, level, mix) is some(stop) {
       stops.push(stop)
       seconds_to_surface = seconds_to_surface.checked_add(stop.seconds)
@@ -200,11 +99,16 @@ pub fn plan(start: [Tissue], from: Depth, mix: Mix) -> Plan fails Trap {
 
     rehearse_climb(edit tissues, depth, level, mix)
     prove every row, held in start {
-      keeps_limit(held, from, stops, level, mix)
-        and tissues[row]
-          == climb.after(after_stops(held, from, stops, mix), depth_after(from, stops), level, mix)
+      route.keeps_limit(held, from, stops, level, mix)
+        and tissues[row] == route.on_arrival(held, from, stops, level, mix)
     } by {
-      climb.splits(after_stops(held, from, stops, mix), depth_after(from, stops), depth, level, mix)
+      climb.splits(
+        route.after_stops(held, from, stops, mix),
+        route.depth_after(from, stops),
+        depth,
+        level,
+        mix,
+      )
     }
 
     depth = level
@@ -220,7 +124,7 @@ spec fn climb_seconds(from: Depth, to: Depth) -> Int {
 internal fn rehearse_climb(edit tissues: List<Tissue>, from: Depth, to: Depth, mix: Mix) {
   spec student = Snapshot { tissues: old tissues, depth: from, mix }
 
-  proved require to == level_above(from)
+  proved require to == route.level_above(from)
   proved require every held in tissues { climb.keeps_limit(held, from, to, mix) }
 
   claim quickest.reaches(student, Snapshot { tissues, depth: to, mix }, climb_seconds(from, to))
@@ -237,16 +141,10 @@ internal fn rehearse_climb(edit tissues: List<Tissue>, from: Depth, to: Depth, m
       and every held in tissues { climb.keeps_limit(held, depth, to, mix) }
 
     next = climb.one_second_up(depth, to)
-    prove level_above(depth) == to and next == climb.one_second_up(depth, 0)
+    prove route.level_above(depth) == to and next == climb.one_second_up(depth, 0)
     tissue.pass_second(edit tissues, pressure.inhaled(depth, next, mix))
     depth = next
   }
-}
-
-internal fn level_above(depth: Depth) -> Depth {
-  claim result % 3000 == 0 and if depth > 0 { depth - 3000 <= result < depth } else { result == 0 }
-
-  (depth - 1) / stop_spacing * stop_spacing
 }
 
 // Waits until every tissue can climb to `level`, and returns that stop, or none if they already
@@ -255,9 +153,9 @@ fn wait_until_safe(edit tissues: List<Tissue>, depth: Depth, level: Depth, mix: 
     fails Trap {
   spec student = Snapshot { tissues: old tissues, depth, mix }
 
-  proved require depth > 0 and level == level_above(depth)
+  proved require depth > 0 and level == route.level_above(depth)
 
-  claim if every held in old tissues { rules_out_traps(held.limit, mix) } { succeeds }
+  claim if every held in old tissues { route.rules_out_traps(held.limit, mix) } { succeeds }
   claim terminates
   claim tissues.size == old tissues.size
   claim if succeeds {
@@ -272,7 +170,8 @@ fn wait_until_safe(edit tissues: List<Tissue>, depth: Depth, level: Depth, mix: 
   }
 
   claim if succeeds and result is some(stop) {
-    stop.compartment < tissues.size and needs_all_of((old tissues)[stop.compartment], stop, mix)
+    stop.compartment < tissues.size
+      and not route.is_ready_after((old tissues)[stop.compartment], depth, stop.seconds - 1, mix)
   }
 
   claim if succeeds { (result is not none) == quickest.has_to_wait(student) }
@@ -320,9 +219,9 @@ internal fn row_to_wait_for(tissues: [Tissue], depth: Depth, level: Depth, mix: 
     fails Trap {
   spec student = Snapshot { tissues, depth, mix }
 
-  proved require depth > 0 and level == level_above(depth)
+  proved require depth > 0 and level == route.level_above(depth)
 
-  claim if every held in tissues { rules_out_traps(held.limit, mix) } { succeeds }
+  claim if every held in tissues { route.rules_out_traps(held.limit, mix) } { succeeds }
   claim if fails trap { quickest.ends_in(student, trap) }
 
   row = try tissues.find_where(held => not climb.is_safe(held, depth, level, mix))
@@ -330,8 +229,10 @@ internal fn row_to_wait_for(tissues: [Tissue], depth: Depth, level: Depth, mix: 
   // Waiting only takes a tissue toward what it breathes, so that's the best that it can do.
   settled = tissues[row].with_nitrogen(pressure.inhaled(depth, depth, mix))
   if not climb.is_safe(settled, depth, level, mix) {
-    prove not rules_out_traps(settled.limit, mix) by {
-      if rules_out_traps(settled.limit, mix) { climb.is_safe_when_lean(settled, depth, level, mix) }
+    prove not route.rules_out_traps(settled.limit, mix) by {
+      if route.rules_out_traps(settled.limit, mix) {
+        climb.is_safe_when_lean(settled, depth, level, mix)
+      }
     }
 
     proof quickest.stuck_is_for_good(student, Trap { depth_mm: depth, compartment: row }, 0)

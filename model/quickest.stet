@@ -2,14 +2,14 @@
 // otherwise wait. The planner's claims say that a plan is this student's trip. None of it is built.
 
 import ./climb
-import ./planner { Trap }
 import ./pressure
+import ./route { Trap }
 import ./snapshot { Snapshot }
 import ./tissue { Tissue }
 
 // Whether one of a student's tissues could make the climb to the next level.
 pub spec fn is_ready(student: Snapshot, held: Tissue) -> Bool {
-  climb.keeps_limit(held, student.depth, planner.level_above(student.depth), student.mix)
+  climb.keeps_limit(held, student.depth, route.level_above(student.depth), student.mix)
 }
 
 pub spec fn has_to_wait(student: Snapshot) -> Bool {
@@ -84,7 +84,7 @@ proof fn stays_stuck(student: Snapshot, trap: Trap, at: Int, later: Int) {
       held.after_second(inhaled),
       held.with_nitrogen(min(held.nitrogen, inhaled)),
       before.depth,
-      planner.level_above(before.depth),
+      route.level_above(before.depth),
       before.mix,
     )
   }

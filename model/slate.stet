@@ -2,8 +2,9 @@
 // goes on filling during the extra seconds of a deep stop. So the rounded ascent is rehearsed too.
 
 import ./climb
-import ./planner { Plan, Stop, Trap, after_stops, depth_after }
+import ./planner
 import ./pressure { Depth, Mix, Nitrogen }
+import ./route { Plan, Stop, Trap }
 import ./tissue { Tissue }
 
 const minute = 60
@@ -28,13 +29,6 @@ pub spec fn covers(shown: [Stop], planned: [Stop]) -> Bool {
   }
 }
 
-// Whether a tissue that arrives at a stop still couldn't leave it a minute before its end.
-spec fn needs_last_minute(arrived: Tissue, stop: Stop, mix: Mix) -> Bool {
-  depth = stop.depth_mm
-  nearly_done = arrived.after_stay(pressure.inhaled(depth, depth, mix), stop.seconds - 60)
-  not climb.keeps_limit(nearly_done, depth, planner.level_above(depth), mix)
-}
-
 // Whether each stop is a planned one rounded up, or else names a row that needs its last minute.
 pub spec fn are_called_for(
   start: [Tissue],
@@ -48,23 +42,20 @@ pub spec fn are_called_for(
   stop = shown.last() else return true
   earlier = shown[..shown.size - 1]
   if not are_called_for(start, from, earlier, planned, mix) { return false }
-  if any least in planned { is_rounded_up(stop, least) } { return true }
-
-  held = start.get(stop.compartment) else return false
-  left = after_stops(held, from, earlier, mix)
-  needs_last_minute(climb.after(left, depth_after(from, earlier), stop.depth_mm, mix), stop, mix)
+  is_as_planned = any least in planned { is_rounded_up(stop, least) }
+  is_as_planned or route.needs_last(60, start, from, shown, mix)
 }
 
 // The planned stops rounded up, with a minute more wherever the next climb wouldn't be safe yet.
 pub fn from_plan(planned: [Stop], start: [Tissue], from: Depth, mix: Mix) -> Plan fails Trap {
-  proved require planner.are_in_order(planned, from) and every stop in planned { stop.seconds > 0 }
+  proved require route.are_in_order(planned, from) and every stop in planned { stop.seconds > 0 }
 
   claim if succeeds {
-    every held in start { planner.keeps_limit(held, from, result.stops, 0, mix) }
+    every held in start { route.keeps_limit(held, from, result.stops, 0, mix) }
   }
 
   claim if succeeds {
-    planner.are_in_order(result.stops, from)
+    route.are_in_order(result.stops, from)
       and every stop in result.stops { stop.seconds > 0 and stop.seconds % minute == 0 }
   }
 
@@ -72,7 +63,7 @@ pub fn from_plan(planned: [Stop], start: [Tissue], from: Depth, mix: Mix) -> Pla
   claim if succeeds { are_called_for(start, from, result.stops, planned, mix) }
   claim every other: List<Stop> {
     if are_rounded_up(other, planned)
-        and every held in start { planner.keeps_limit(held, from, other, 0, mix) } {
+        and every held in start { route.keeps_limit(held, from, other, 0, mix) } {
       succeeds and result.stops == other
     }
   }
@@ -81,11 +72,11 @@ pub fn from_plan(planned: [Stop], start: [Tissue], from: Depth, mix: Mix) -> Pla
     result.seconds_to_surface == from.ceil_div(climb.speed) + result.stops.sum(stop => stop.seconds)
   }
 
-  claim if every held in start { planner.rules_out_traps(held.limit, mix) } { succeeds }
+  claim if every held in start { route.rules_out_traps(held.limit, mix) } { succeeds }
   claim terminates
 
   rounded = rounded_up(planned)
-  spec is_rounding_enough = every held in start { planner.keeps_limit(held, from, rounded, 0, mix) }
+  spec is_rounding_enough = every held in start { route.keeps_limit(held, from, rounded, 0, mix) }
   prove every other: List<Stop> {
     if are_rounded_up(other, planned) { other == rounded }
   }
@@ -95,15 +86,14 @@ pub fn from_plan(planned: [Stop], start: [Tissue], from: Depth, mix: Mix) -> Pla
   while depth > 0 {
     // The stops so far, and then a climb to here, are safe and lead to the rehearsed tissues.
     invariant tissues.size == start.size and every row, held in start {
-      planner.keeps_limit(held, from, stops, depth, mix)
-        and tissues[row]
-          == climb.after(after_stops(held, from, stops, mix), depth_after(from, stops), depth, mix)
+      route.keeps_limit(held, from, stops, depth, mix)
+        and tissues[row] == route.on_arrival(held, from, stops, depth, mix)
     }
 
     invariant every row, held in start { tissues[row].limit == held.limit }
-    invariant depth <= from and (depth % planner.stop_spacing == 0 or depth == from)
-    invariant planner.are_in_order(stops, from)
-      and (stops.is_empty() or depth < depth_after(from, stops))
+    invariant depth <= from and (depth % route.stop_spacing == 0 or depth == from)
+    invariant route.are_in_order(stops, from)
+      and (stops.is_empty() or depth < route.depth_after(from, stops))
 
     // No planned stop has been passed.
     invariant 0 <= made <= planned.size and covers(stops, planned[..made])
@@ -119,7 +109,7 @@ pub fn from_plan(planned: [Stop], start: [Tissue], from: Depth, mix: Mix) -> Pla
       made += 1
     }
 
-    level = planner.level_above(depth)
+    level = route.level_above(depth)
     prove every row, held in start {
       if is_rounding_enough {
         climb.keeps_limit(after_stop(tissues[row], least, depth, mix), depth, level, mix)
@@ -135,11 +125,16 @@ pub fn from_plan(planned: [Stop], start: [Tissue], from: Depth, mix: Mix) -> Pla
 
     planner.rehearse_climb(edit tissues, depth, level, mix)
     prove every row, held in start {
-      planner.keeps_limit(held, from, stops, level, mix)
-        and tissues[row]
-          == climb.after(after_stops(held, from, stops, mix), depth_after(from, stops), level, mix)
+      route.keeps_limit(held, from, stops, level, mix)
+        and tissues[row] == route.on_arrival(held, from, stops, level, mix)
     } by {
-      climb.splits(after_stops(held, from, stops, mix), depth_after(from, stops), depth, level, mix)
+      climb.splits(
+        route.after_stops(held, from, stops, mix),
+        route.depth_after(from, stops),
+        depth,
+        level,
+        mix,
+      )
     }
 
     depth = level
@@ -171,20 +166,20 @@ proof fn is_ready_on_the_way(
   depth: Depth,
   mix: Mix,
 ) {
-  spec left = after_stops(held, from, stops[..made], mix)
-  spec last = depth_after(from, stops[..made])
+  spec left = route.after_stops(held, from, stops[..made], mix)
+  spec last = route.depth_after(from, stops[..made])
   spec here = climb.after(left, last, depth, mix)
 
-  require planner.keeps_limit(held, from, stops, 0, mix), planner.are_in_order(stops, from)
+  require route.keeps_limit(held, from, stops, 0, mix), route.are_in_order(stops, from)
   require 0 <= made <= stops.size, made == stops.size or stops[made].depth_mm < depth
-  require 0 < depth <= last, depth <= from, depth == last or depth % planner.stop_spacing == 0
+  require 0 < depth <= last, depth <= from, depth == last or depth % route.stop_spacing == 0
 
-  claim climb.keeps_limit(here, depth, planner.level_above(depth), mix)
+  claim climb.keeps_limit(here, depth, route.level_above(depth), mix)
 
   next: Depth = if made < stops.size { stops[made].depth_mm } else { 0 }
-  if made < stops.size { planner.keeps_limit_up_to(held, from, stops, 0, mix, made) }
+  if made < stops.size { route.keeps_limit_up_to(held, from, stops, 0, mix, made) }
   climb.splits(left, last, depth, next, mix)
-  climb.splits(here, depth, planner.level_above(depth), next, mix)
+  climb.splits(here, depth, route.level_above(depth), next, mix)
 }
 
 // Makes the `least` stop, if there's one, and then waits a minute at a time until every tissue can
@@ -198,12 +193,12 @@ fn wait_until_safe(
 ) -> Stop? fails Trap {
   spec start = old tissues
 
-  proved require depth > 0 and level == planner.level_above(depth)
+  proved require depth > 0 and level == route.level_above(depth)
   proved require if least is some(stop) {
     stop.depth_mm == depth and stop.seconds > 0 and stop.seconds % minute == 0
   }
 
-  claim if every held in start { planner.rules_out_traps(held.limit, mix) } { succeeds }
+  claim if every held in start { route.rules_out_traps(held.limit, mix) } { succeeds }
   claim terminates
   claim tissues.size == start.size
   claim if succeeds {
@@ -263,7 +258,7 @@ spec fn is_lengthened(
   stop.depth_mm == depth
     and stop.seconds % minute == 0
     and stop.seconds > (least?.seconds else 0)
-    and needs_last_minute(held, stop, mix)
+    and not route.is_ready_after(held, depth, stop.seconds - 60, mix)
 }
 
 // How far the tissues are from what they breathe, in all.

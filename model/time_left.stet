@@ -2,9 +2,10 @@
 
 import ./climb
 import ./fitting
-import ./planner { Plan, Trap }
+import ./planner
 import ./pressure { Depth, Mix }
 import ./quickest
+import ./route { Trap }
 import ./snapshot { Snapshot }
 import ./tissue { Tissue }
 
@@ -156,7 +157,7 @@ fn fits(start: [Tissue], from: Depth, mix: Mix, allowance: Allowance) -> Bool {
     }
 
     // As in planning, the other rows are only tried once the awaited one is ready.
-    level = planner.level_above(depth)
+    level = route.level_above(depth)
     is_still_held = awaited is some(row) and not climb.is_safe(tissues[row], depth, level, mix)
     if not is_still_held {
       awaited = tissues.find_where(held => not climb.is_safe(held, depth, level, mix))

@@ -1,7 +1,7 @@
 // Tries plans and traps, using only what the simulator can call.
 
 import ../ascent { Ceiling, Diver, NoPlan, ascent_mm_per_second }
-import ../model/planner { Plan, Stop, Trap }
+import ../model/route { Plan, Stop, Trap }
 import ./generated { LongRows, LongVisits, long_dive, table_of }
 import ./students {
   Row, at_wreck, classroom, depths_and_seconds, descended, diver_with, follow, hour, hurt_by_climb,

@@ -1,8 +1,8 @@
 // Tries the slate, using only what the simulator can call.
 
 import ../ascent { Ceiling, Diver, NoSlate }
-import ../model/planner { Plan, Stop, Trap }
 import ../model/pressure { Depth }
+import ../model/route { Plan, Stop, Trap }
 import ./generated { LongRows, LongVisits, long_dive }
 import ./students {
   at_wreck, descended, diver_with, follow, hurt_by_climb, lesson, looser_lesson, next_level,

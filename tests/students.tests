@@ -2,7 +2,7 @@
 // is given, and all of the numbers are invented.
 
 import ../ascent { Compartment, Diver, Loading }
-import ../model/planner { Plan, Stop }
+import ../model/route { Plan, Stop }
 
 pub const minute = 60
 pub const hour = 60 * minute

@@ -1,7 +1,7 @@
 // Tries the time left, using only what the simulator can call.
 
 import ../ascent { Ceiling, Diver, NoPlan }
-import ../model/planner { Stop, Trap }
+import ../model/route { Stop, Trap }
 import ../model/time_left { Countdown, TimeLeft }
 import ./generated { ShortRows, ShortVisits, short_dive }
 import ./students { day, descended, diver_with, lesson, looser_lesson, seconds_of_stops, visit }
