@@ -115,8 +115,18 @@ pub proof fn joins(student: Snapshot, middle: Snapshot, end: Snapshot, first: In
   adds_up(student, first, second)
 }
 
-// A trap that lies ahead of the student later on lay ahead from the start.
-pub proof fn ends_the_same(student: Snapshot, elapsed: Int, trap: Trap) {
+// Any trap that lies ahead of the student later on lay ahead from the start.
+pub proof fn traps_lay_ahead(student: Snapshot, elapsed: Int) {
+  require elapsed >= 0
+
+  claim every trap: Trap {
+    if ends_in(after(student, elapsed), trap) { ends_in(student, trap) }
+  } by {
+    ends_the_same(student, elapsed, trap)
+  }
+}
+
+proof fn ends_the_same(student: Snapshot, elapsed: Int, trap: Trap) {
   spec midway = after(student, elapsed)
 
   require elapsed >= 0, ends_in(midway, trap)

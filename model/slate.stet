@@ -2,9 +2,11 @@
 // goes on filling during the extra seconds of a deep stop. So the rounded ascent is rehearsed too.
 
 import ./climb
-import ./planner
-import ./pressure { Depth, Mix, Nitrogen }
+import ./pressure { Depth, Mix }
+import ./quickest
+import ./rehearsal { Rehearsal }
 import ./route { Plan, Stop, Trap }
+import ./snapshot { Snapshot }
 import ./tissue { Tissue }
 
 const minute = 60
@@ -81,66 +83,65 @@ pub fn from_plan(planned: [Stop], start: [Tissue], from: Depth, mix: Mix) -> Pla
     if are_rounded_up(other, planned) { other == rounded }
   }
 
-  var tissues = copy start, depth = from, made = 0
-  var stops = List<Stop>(), seconds_to_surface = from.ceil_div(climb.speed)
-  while depth > 0 {
-    // The stops so far, and then a climb to here, are safe and lead to the rehearsed tissues.
-    invariant tissues.size == start.size and every row, held in start {
-      route.keeps_limit(held, from, stops, depth, mix)
-        and tissues[row] == route.on_arrival(held, from, stops, depth, mix)
-    }
-
-    invariant every row, held in start { tissues[row].limit == held.limit }
-    invariant depth <= from and (depth % route.stop_spacing == 0 or depth == from)
-    invariant route.are_in_order(stops, from)
-      and (stops.is_empty() or depth < route.depth_after(from, stops))
+  var trip = Rehearsal.new(start, from, mix), made = 0
+  while trip.depth > 0 {
+    invariant trip.start == Snapshot { tissues: start, depth: from, mix } and trip.waited == 0
+    invariant every stop in trip.stops { stop.seconds % minute == 0 }
+    invariant are_called_for(start, from, trip.stops, planned, mix)
 
     // No planned stop has been passed.
-    invariant 0 <= made <= planned.size and covers(stops, planned[..made])
-    invariant made == planned.size or planned[made].depth_mm <= depth
+    invariant 0 <= made <= planned.size and covers(trip.stops, planned[..made])
+    invariant made == planned.size or planned[made].depth_mm <= trip.depth
 
     // If just rounding up is safe, nothing has been added.
-    invariant if is_rounding_enough { stops == rounded[..made] }
-    decreases depth
+    invariant if is_rounding_enough { trip.stops == rounded[..made] }
+    decreases trip.depth
 
-    var least: Stop? = none
-    if rounded.get(made) is some(stop) and stop.depth_mm == depth {
-      least = stop
+    if rounded.get(made) is some(stop) and stop.depth_mm == trip.depth {
+      trip.wait_for(stop.compartment, stop.seconds)
       made += 1
     }
 
-    level = route.level_above(depth)
+    prove if is_rounding_enough { trip.stops_so_far() == rounded[..made] }
     prove every row, held in start {
+      if is_rounding_enough { quickest.is_ready(trip.now(), trip.tissues[row]) }
+    } by {
       if is_rounding_enough {
-        climb.keeps_limit(after_stop(tissues[row], least, depth, mix), depth, level, mix)
+        is_ready_on_the_way(held, from, rounded, made, trip.depth, mix)
       }
-    } by {
-      if is_rounding_enough { is_ready_on_the_way(held, from, rounded, made, depth, mix) }
     }
 
-    if wait_until_safe(edit tissues, least, depth, level, mix) is some(stop) {
-      stops.push(stop)
-      seconds_to_surface = plus(seconds_to_surface, stop.seconds)
-    }
-
-    planner.rehearse_climb(edit tissues, depth, level, mix)
-    prove every row, held in start {
-      route.keeps_limit(held, from, stops, level, mix)
-        and tissues[row] == route.on_arrival(held, from, stops, level, mix)
-    } by {
-      climb.splits(
-        route.after_stops(held, from, stops, mix),
-        route.depth_after(from, stops),
-        depth,
-        level,
-        mix,
-      )
-    }
-
-    depth = level
+    add_needed_minutes(edit trip)
+    trip.go_up()
   }
 
-  Plan { stops, seconds_to_surface }
+  trip.into_plan()
+}
+
+// Waits a minute at a time, until every row is ready.
+fn add_needed_minutes(edit trip: Rehearsal) fails Trap {
+  spec before = old trip
+
+  proved require trip.depth > 0 and trip.waited % minute == 0
+
+  claim trip.is_at_same_stop(before) and trip.waited % minute == 0
+  claim if succeeds { not quickest.has_to_wait(trip.now()) }
+  claim trip == before or (trip.waited > before.waited and trip.needed_last(minute))
+  claim if not quickest.has_to_wait(before.now()) { succeeds and trip == before }
+  claim if every held in trip.start.tissues { route.rules_out_traps(held.limit, trip.mix) } {
+    succeeds
+  }
+
+  claim terminates
+
+  while trip.row_to_wait_for() is some(row) {
+    invariant trip.is_at_same_stop(before) and trip.waited % minute == 0
+    invariant trip == before or (trip.waited > before.waited and trip.needed_last(minute))
+    invariant if not quickest.has_to_wait(before.now()) { trip == before }
+    decreases trip.unsettled()
+
+    trip.wait_for(row, minute)
+  }
 }
 
 fn rounded_up(planned: [Stop]) -> List<Stop> {
@@ -148,13 +149,8 @@ fn rounded_up(planned: [Stop]) -> List<Stop> {
 
   planned.map(stop => Stop {
     ..stop,
-    seconds: plus(stop.seconds, (minute - stop.seconds.floor_mod(minute)) % minute),
+    seconds: rehearsal.plus(stop.seconds, (minute - stop.seconds.floor_mod(minute)) % minute),
   })
-}
-
-// A tissue at the end of a stop at this depth, if there's one.
-spec fn after_stop(held: Tissue, stop: Stop?, depth: Depth, mix: Mix) -> Tissue {
-  held.after_stay(pressure.inhaled(depth, depth, mix), stop?.seconds else 0)
 }
 
 // On a safe route, a tissue that has made the stops up to `depth` is ready for the next level.
@@ -180,104 +176,4 @@ proof fn is_ready_on_the_way(
   if made < stops.size { route.keeps_limit_up_to(held, from, stops, 0, mix, made) }
   climb.splits(left, last, depth, next, mix)
   climb.splits(here, depth, route.level_above(depth), next, mix)
-}
-
-// Makes the `least` stop, if there's one, and then waits a minute at a time until every tissue can
-// climb to `level`. It returns all of that as one stop, or none if there was no wait.
-fn wait_until_safe(
-  edit tissues: List<Tissue>,
-  least: Stop?,
-  depth: Depth,
-  level: Depth,
-  mix: Mix,
-) -> Stop? fails Trap {
-  spec start = old tissues
-
-  proved require depth > 0 and level == route.level_above(depth)
-  proved require if least is some(stop) {
-    stop.depth_mm == depth and stop.seconds > 0 and stop.seconds % minute == 0
-  }
-
-  claim if every held in start { route.rules_out_traps(held.limit, mix) } { succeeds }
-  claim terminates
-  claim tissues.size == start.size
-  claim if succeeds {
-    every row, held in start { tissues[row] == after_stop(held, result, depth, mix) }
-  }
-
-  claim if succeeds {
-    every held in tissues { climb.keeps_limit(held, depth, level, mix) }
-  }
-
-  claim if succeeds {
-    result == least or is_lengthened(start, result, least, depth, mix)
-  }
-
-  claim if every held in start {
-    climb.keeps_limit(after_stop(held, least, depth, mix), depth, level, mix)
-  } {
-    succeeds and result == least
-  }
-
-  inhaled = pressure.inhaled(depth, depth, mix)
-  var stop = least
-  wait(edit tissues, inhaled, stop?.seconds else 0)
-  loop {
-    invariant tissues.size == start.size
-      and every row, held in start { tissues[row] == after_stop(held, stop, depth, mix) }
-    invariant stop == least or is_lengthened(start, stop, least, depth, mix)
-    decreases unsettled(tissues, inhaled)
-
-    compartment = planner.row_to_wait_for(tissues, depth, level, mix) else return stop
-
-    // That row hasn't settled, or it would be trapped. So the minute brings it closer.
-    prove tissues[compartment].nitrogen != inhaled
-
-    waited = stop?.seconds else 0
-    wait(edit tissues, inhaled, minute)
-    prove every row, held in start {
-      tissues[row] == held.after_stay(inhaled, waited + minute)
-    } by {
-      tissue.stays_add_up(held, inhaled, waited, minute)
-    }
-
-    stop = Stop { depth_mm: depth, seconds: plus(waited, minute), compartment }
-  }
-}
-
-// Whether a stop has whole minutes more than `least`, and its row needs the last of them.
-spec fn is_lengthened(
-  arrived: [Tissue],
-  shown: Stop?,
-  least: Stop?,
-  depth: Depth,
-  mix: Mix,
-) -> Bool {
-  stop = shown else return false
-  held = arrived.get(stop.compartment) else return false
-  stop.depth_mm == depth
-    and stop.seconds % minute == 0
-    and stop.seconds > (least?.seconds else 0)
-    and not route.is_ready_after(held, depth, stop.seconds - 60, mix)
-}
-
-// How far the tissues are from what they breathe, in all.
-spec fn unsettled(tissues: [Tissue], inhaled: Nitrogen) -> Int {
-  claim result >= 0
-
-  tissues.sum(held => (held.nitrogen - inhaled).abs())
-}
-
-fn wait(edit tissues: List<Tissue>, inhaled: Nitrogen, seconds: Int) {
-  claim tissues.size == old tissues.size
-  claim every row, held in old tissues { tissues[row] == held.after_stay(inhaled, seconds) }
-  claim if seconds > 0 and any held in old tissues { held.nitrogen != inhaled } {
-    unsettled(tissues, inhaled) < unsettled(old tissues, inhaled)
-  }
-
-  for _ in 0..seconds { tissue.pass_second(edit tissues, inhaled) }
-}
-
-fn plus(seconds: Int, more: Int) -> Int {
-  seconds.checked_add(more) else panic("every second is rehearsed, so there can't be 2^63 of them")
 }

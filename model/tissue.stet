@@ -173,6 +173,23 @@ pub fn pass_second(edit tissues: List<Tissue>, inhaled: Nitrogen) {
   for edit tissue in tissues { tissue = tissue.after_second(inhaled) }
 }
 
+// How far the tissues are from what they breathe, in all.
+pub spec fn unsettled(tissues: [Tissue], inhaled: Nitrogen) -> Int {
+  claim result >= 0
+
+  tissues.sum(held => (held.nitrogen - inhaled).abs())
+}
+
+pub fn pass_seconds(edit tissues: List<Tissue>, inhaled: Nitrogen, seconds: Int) {
+  claim tissues.size == old tissues.size
+  claim every row, held in old tissues { tissues[row] == held.after_stay(inhaled, seconds) }
+  claim if seconds > 0 and any held in old tissues { held.nitrogen != inhaled } {
+    unsettled(tissues, inhaled) < unsettled(old tissues, inhaled)
+  }
+
+  for _ in 0..seconds { pass_second(edit tissues, inhaled) }
+}
+
 // How much of a gap closes in one second. It's rounded up, so that a tissue settles on exactly what
 // it breathes and doesn't stall just short of that.
 fn exchanged(gap: Nitrogen, rate: Rate) -> Nitrogen {
