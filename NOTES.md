@@ -1,6 +1,8 @@
 # Notes
 
 ## What must always hold
+[proved.stet](proved.stet) lists the laws behind these rules, under the same names.
+
 1. **Safe stops.** If I follow the stops exactly, from a plan or a slate, I never go over any
    compartment's limit, even with the gas that I absorb on the way up, and however my simulator rounds
    a climb at 9 m a minute.

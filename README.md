@@ -136,7 +136,7 @@ about 20 s with the slowest half-times and tight limits.
 
 ## What's proved
 These hold for every table and dive, in the model's own steps of one second. The claims on single
-calls are in ascent.stet, and the laws about several calls are in proved.stet.
+calls are in ascent.stet, and proved.stet lists the laws about several calls.
 
 A plan or a slate is only proved safe for a student who leaves at once, keeps the same mix and follows
 it exactly. Whole minutes give no margin, so leaving a few seconds late can break a limit.

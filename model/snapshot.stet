@@ -26,6 +26,10 @@ pub spec fn Snapshot.holds_at_least(self, other: Snapshot) -> Bool {
     and every row, held in @tissues { held.holds_at_least(other.tissues[row]) }
 }
 
+pub spec fn Snapshot.holds_at_least_at_same_depth(self, other: Snapshot) -> Bool {
+  @depth == other.depth and @holds_at_least(other)
+}
+
 pub proof fn stays_add_up(student: Snapshot, first: Int, second: Int) {
   require first >= 0, second >= 0
   claim student.after_stay(first).after_stay(second) == student.after_stay(first + second)
