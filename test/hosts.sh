@@ -16,3 +16,11 @@ dist/ascent_test
 compile wreck
 dist/wreck > dist/wreck.txt
 diff hosts/c/wreck.expected dist/wreck.txt
+
+# README.md has to show its example, and what that prints, just as they are.
+readme_block() { sed -n "/^\`\`\`$1\$/,/^\`\`\`\$/p" README.md | sed '1d;$d'; }
+
+compile first_dive
+dist/first_dive > dist/first_dive.txt
+readme_block c | diff - hosts/c/first_dive.c
+readme_block text | diff - dist/first_dive.txt
