@@ -34,6 +34,7 @@ pub fn full_speed_to_the_ceiling_is_safe(start: Diver, to: Depth) -> Bool {
   // The guide climbs as Diver.ascend_to does, and never has less nitrogen than the student.
   var diver = copy start, guide = copy start
   while diver.depth_mm() > to {
+    // No second so far has ended over a limit.
     invariant diver.is_within_limits() and diver.breach() == start.breach()
 
     // The student is never behind the guide, and is less than a second ahead.

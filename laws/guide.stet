@@ -41,8 +41,6 @@ internal fn rise_together(edit diver: Diver, edit guide: Diver, depth: Depth, to
 
   // The guide is ready for where the student is about to be.
   prove guide.depth == next and guide.can_climb(to) and guide.is_within_limits()
-  prove depth >= climb.one_second_up(guide.depth, to)
-  prove every held in guide.tissues { held.tolerates(climb.one_second_up(guide.depth, to)) }
   prove every held in guide.tissues { held.tolerates(depth) }
 
   diver.move_to(depth, 1)

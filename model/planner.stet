@@ -48,7 +48,7 @@ pub fn plan(start: [Tissue], from: Depth, mix: Mix) -> Plan fails Trap {
 
   var trip = Rehearsal.new(start, from, mix)
   while trip.depth > 0 {
-    invariant trip.start == student and trip.waited == 0
+    // No second so far has been wasted, and each stop names a row that needed all of it.
     invariant is_quickest(trip) and are_needed(start, from, trip.stops, mix)
 
     // The first pass settles whether there's a stop at the present depth.

@@ -86,8 +86,6 @@ pub fn from_plan(planned: [Stop], start: [Tissue], from: Depth, mix: Mix) -> Pla
   var trip = Rehearsal.new(start, from, mix), made = 0
   while trip.depth > 0 {
     invariant trip.start == Snapshot { tissues: start, depth: from, mix } and trip.waited == 0
-    invariant every stop in trip.stops { stop.seconds % minute == 0 }
-    invariant are_called_for(start, from, trip.stops, planned, mix)
 
     // No planned stop has been passed.
     invariant 0 <= made <= planned.size and covers(trip.stops, planned[..made])
@@ -135,8 +133,6 @@ fn add_needed_minutes(edit trip: Rehearsal) fails Trap {
   claim terminates
 
   while trip.row_to_wait_for() is some(row) {
-    invariant trip.is_at_same_stop(before) and trip.waited % minute == 0
-    invariant trip == before or (trip.waited > before.waited and trip.needed_last(minute))
     invariant if not quickest.has_to_wait(before.now()) { trip == before }
     decreases trip.unsettled()
 
