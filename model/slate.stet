@@ -133,6 +133,7 @@ fn add_needed_minutes(edit trip: Rehearsal) fails Trap {
   claim terminates
 
   while trip.row_to_wait_for() is some(row) {
+    // If every row was ready to begin with, no minute has been added.
     invariant if not quickest.has_to_wait(before.now()) { trip == before }
     decreases trip.unsettled()
 
